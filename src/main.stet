@@ -1,0 +1,38 @@
+// fleet --listen HOST:PORT [--data DIR]
+//
+// The Giant's Bottled Fleet, a game for plain line-by-line clients. README.md says how to play.
+import cli
+import net
+import system
+import tasks
+import server/account
+import server/listener
+import server/saved_state
+import ./state { database }
+import ./talk
+
+data Options is cli.Cli {
+  listen: net.Address,  // where players connect
+  data: cli.File?,      // the folder that holds the yard (data by default)
+}
+
+fn serve(options: Options) {
+  has_listened = listener.serve(
+    options.listen.host,
+    options.listen.port,
+    talk.options,
+    port => Console.line("listening on {options.listen.line_with_port(port)}"),
+    connection => talk.handle_connection(edit connection),
+    talk.send_goodbye,
+  )
+  if not has_listened { tasks.quit(1) }
+}
+
+fn main() {
+  system.private_file_modes()  // so that this machine's other users can't read what it saves
+  options = cli.read<Options>("fleet")
+  data: Path = options.data?.path() else "data"
+  with saved_state.Store = database.open_in(data), account.LoginCache = account.MemoryLoginCache() {
+    database.upkeep().run(() => serve(options))
+  }
+}
