@@ -1,0 +1,39 @@
+// The side view is a grid of cells. x runs right from a bottle's mouth, and y up from its floor.
+
+// Far wider than any bottle. The range lets the compiler prove the arithmetic on cells.
+pub type Coordinate = Int where -1000 <= it <= 1000
+
+pub data Cell { x: Coordinate, y: Coordinate }
+
+pub fn Cell.new(x: Int, y: Int) -> Cell { Cell { x, y } }
+
+pub fn Cell.plus(self, offset: Cell) -> Cell { Cell(@x + offset.x, @y + offset.y) }
+
+pub fn Cell.minus(self, offset: Cell) -> Cell { Cell(@x - offset.x, @y - offset.y) }
+
+// The four steps by which a part can be carried.
+pub const steps = [Cell(0, -1), Cell(1, 0), Cell(-1, 0), Cell(0, 1)]
+
+pub fn shifted(cells: [Cell], offset: Cell) -> List<Cell> { cells.map(cell => cell.plus(offset)) }
+
+// The lower left corner of the box around some cells, which is where players say that a part is.
+pub fn corner(cells: [Cell]) -> Cell {
+  var lowest = cells[0]
+  for cell in cells { lowest = Cell(min(lowest.x, cell.x), min(lowest.y, cell.y)) }
+
+  lowest
+}
+
+// Whether no bit of a body has gone further than the next cell, sideways or diagonally.
+pub fn is_small_move(before: [Cell], after: [Cell]) -> Bool {
+  before.all(cell => is_near(cell, after)) and after.all(cell => is_near(cell, before))
+}
+
+fn is_near(cell: Cell, body: [Cell]) -> Bool {
+  body.any(other => (cell.x - other.x).abs() <= 1 and (cell.y - other.y).abs() <= 1)
+}
+
+expect corner([Cell(3, 1), Cell(2, 4)]) == Cell(2, 1)
+expect is_small_move([Cell(0, 0)], [Cell(1, 1)])
+expect not is_small_move([Cell(0, 0)], [Cell(0, 0), Cell(2, 0)])
+expect not is_small_move([Cell(0, 0), Cell(0, 2)], [Cell(0, 0)])
