@@ -5,9 +5,9 @@ import server/credentials
 import server/listener
 import server/rate
 import server/rules
-import ./names
 import ./refusal { Refusal }
 import ./state { database, Player }
+import ./words
 
 const max_line_size = 256
 const sign_ups = rate.Rate { name: "sign-ups", n: 100, per: 1h }  // from one address
@@ -49,7 +49,7 @@ pub fn admit(edit connection: listener.Connection) -> Text? {
 }
 
 fn sign_up(connection: listener.Connection, word: Str, password: Str) -> Text {
-  name = names.parse(word)
+  name = words.name(word)
   if not rate.spend(sign_ups, "{connection.source()}", 1) {
     fail Refusal("The giant has hired enough people from your address for now.")
   }

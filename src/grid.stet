@@ -24,6 +24,23 @@ pub fn corner(cells: [Cell]) -> Cell {
   lowest
 }
 
+// Whether two bodies lie edge to edge anywhere.
+pub fn touch(one: [Cell], other: [Cell]) -> Bool {
+  one.any(cell => steps.any(step => other.has(cell.plus(step))))
+}
+
+pub fn is_one_piece(cells: [Cell]) -> Bool {
+  var unreached = copy cells
+  var frontier: List<Cell> = [unreached.pop() else return false]
+  while frontier.pop() is some(cell) {
+    for step in steps {
+      if unreached.find(cell.plus(step)) is some(at) { frontier.push(unreached.swap_remove(at)) }
+    }
+  }
+
+  unreached.is_empty()
+}
+
 // Whether no bit of a body has gone further than the next cell, sideways or diagonally.
 pub fn is_small_move(before: [Cell], after: [Cell]) -> Bool {
   before.all(cell => is_near(cell, after)) and after.all(cell => is_near(cell, before))
