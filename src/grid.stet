@@ -46,7 +46,7 @@ pub fn is_small_move(before: [Cell], after: [Cell]) -> Bool {
   before.all(cell => is_near(cell, after)) and after.all(cell => is_near(cell, before))
 }
 
-fn is_near(cell: Cell, body: [Cell]) -> Bool {
+pub fn is_near(cell: Cell, body: [Cell]) -> Bool {
   body.any(other => (cell.x - other.x).abs() <= 1 and (cell.y - other.y).abs() <= 1)
 }
 
