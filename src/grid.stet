@@ -24,6 +24,16 @@ pub fn corner(cells: [Cell]) -> Cell {
   lowest
 }
 
+// The upper right corner of that box.
+pub fn far_corner(cells: [Cell]) -> Cell {
+  var highest = cells[0]
+  for cell in cells {
+    highest = Cell(max(highest.x, cell.x), max(highest.y, cell.y))
+  }
+
+  highest
+}
+
 // Whether two bodies lie edge to edge anywhere.
 pub fn touch(one: [Cell], other: [Cell]) -> Bool {
   one.any(cell => steps.any(step => other.has(cell.plus(step))))
