@@ -1,9 +1,17 @@
 // The side view is a grid of cells. x runs right from a bottle's mouth, and y up from its floor.
+import server/store
 
 // Far wider than any bottle. The range lets the compiler prove the arithmetic on cells.
 pub type Coordinate = Int where -1000 <= it <= 1000
 
 pub data Cell { x: Coordinate, y: Coordinate }
+
+pub Cell is store.Row
+
+// A cell is shown as players type it.
+pub Cell is Shown {
+  fn text(self) -> Text { "{@x} {@y}" }
+}
 
 pub fn Cell.new(x: Int, y: Int) -> Cell { Cell { x, y } }
 

@@ -35,6 +35,13 @@ pub Layout is store.Row
 pub type Obstacle = glass | part(Text)
 pub data Collision { obstacle: Obstacle, at: Cell }
 
+pub fn Collision.describe(self) -> Text {
+  match @obstacle {
+    :glass => "the {if @at.y < 0 { "putty" } else { "glass" }} at {@at}"
+    :part(name) => "{name} at {@at}"
+  }
+}
+
 pub fn Layout.new(bottle: Bottle) -> Layout { Layout { bottle } }
 
 pub fn Layout.body(self, name: Str) -> [Cell] {

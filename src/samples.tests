@@ -1,0 +1,37 @@
+// Ships for the other modules' tests.
+import ./design { Design }
+import ./grid { Cell }
+import ./ship { Part, Ship }
+
+pub fn hull(drawing: Str) -> Design { design.parse_hull(drawing.words().list()) }
+
+pub fn sail(side: Str, widths: Str) -> Design { design.parse_sail(side, widths.words().list()) }
+
+pub fn bring_in(edit ship: Ship, name: Str, take made: Design) {
+  ship.make(name, Part { design: made, designer: "ann" })
+  ship.feed(name)
+}
+
+pub fn fit(edit ship: Ship, name: Str, take made: Design, x: Int, y: Int) {
+  bring_in(edit ship, name, made)
+  ship.fasten(name, Cell(x, y), "ann")
+}
+
+pub fn fit_sail(edit ship: Ship, name: Str, take made: Design, mast: Str) {
+  bring_in(edit ship, name, made)
+  ship.fasten_sail(name, mast, none, "ann")
+}
+
+// A flask with a hull, whose deck is row 1 from x = 8 to 25.
+pub fn bare_hull() -> Ship {
+  var ship = Ship(:flask)
+  fit(edit ship, "keel", hull(`\================/ .\##############/`), 8, 0)
+  ship
+}
+
+pub fn sloop() -> Ship {
+  var ship = bare_hull()
+  fit(edit ship, "main", design.parse_mast("9"), 16, 2)
+  fit_sail(edit ship, "jib", sail("left", "1 2 3 4 5 6"), "main")
+  ship
+}

@@ -1,0 +1,195 @@
+// A ship as its crew leaves it between tugs, with every mast flat and every sail furled.
+import server/store
+import ./bottle { Bottle }
+import ./carry
+import ./design { Design }
+import ./grid { Cell }
+import ./joints { Joints }
+import ./layout { Collision, Layout }
+import ./refusal { Refusal }
+import ./swing { Swing }
+
+pub const max_parts = 40
+
+pub data Part { design: Design, designer: Text }
+
+// A part is on the bench until it's in the layout, and then loose until it has a joint.
+pub type Ship {
+  pub readonly parts: Map<Text, Part> = Map(),
+  pub readonly layout: Layout,
+  pub readonly joints: Joints = Joints(),
+}
+
+pub Ship is store.Row
+
+pub type Stage = bench | loose | fastened
+
+pub fn Ship.new(bottle: Bottle) -> Ship { Ship { layout: Layout(bottle) } }
+
+pub fn Ship.design(self, name: Str) -> Design {
+  @parts.get(name)?.design else panic("the caller found this name in the ship")
+}
+
+pub fn Ship.stage(self, name: Str) -> Stage {
+  if @joints.has(name) { :fastened } else if @layout.bodies.has(name) { :loose } else { :bench }
+}
+
+// Where players say that a part in the bottle is: a mast's foot, or another's lower left corner.
+pub fn Ship.position(self, name: Str) -> Cell {
+  body = @layout.body(name)
+  if @design(name) is :mast(_) { body[0] } else { grid.corner(body) }
+}
+
+// The mast that a fastened mast or sail swings with.
+pub fn Ship.mast_of(self, name: Str) -> Text {
+  if @design(name) is :mast(_) { return name }
+  @joints.all.get(name)?.to else panic("a fastened sail is on a mast")
+}
+
+pub fn Ship.swing(self, mast_name: Str, notch: swing.Notch = 0) -> Swing {
+  :mast(mast) = @design(mast_name) else panic("only a mast swings")
+  Swing { mast, foot: @position(mast_name), notch }
+}
+
+// How far up its mast the bottom row of a fastened sail is.
+pub fn Ship.sail_height(self, name: Str) -> Int {
+  foot = @position(@mast_of(name))
+  @layout.body(name).map(cell => (cell.x - foot.x).abs()).min() else panic("a sail has a row")
+}
+
+// The fastened hull section that fills a cell.
+fn Ship.hull_at(self, cell: Cell) -> Text? {
+  for name, _ in @joints.all {
+    if @design(name) is :hull(_) and @layout.body(name).has(cell) { return name }
+  }
+
+  none
+}
+
+fn Ship.check_stage(self, name: Str, needed: Stage) {
+  if not @parts.has(name) { fail Refusal("There's no part called {name}.") }
+  stage = @stage(name)
+  if stage == needed { return }
+  fail Refusal(match stage {
+    :bench => "{name} is still on the bench."
+    :loose => "{name} is loose in the bottle."
+    :fastened => "{name} is already fastened."
+  })
+}
+
+fn blocked(name: Str, collision: Collision) -> Refusal {
+  Refusal("{name} won't go: it hits {collision.describe()}.")
+}
+
+// ## At the bench
+
+// This replaces a part of the same name that's still on the bench.
+pub fn Ship.make(edit self, name: Str, take part: Part) {
+  if @parts.has(name) {
+    @check_stage(name, :bench)
+  } else if @parts.size >= max_parts {
+    fail Refusal("A ship has at most {max_parts} parts.")
+  }
+
+  @parts[name] = part
+}
+
+pub fn Ship.scrap(edit self, name: Str) {
+  @check_stage(name, :bench)
+  @parts.retain((other, _) => other != name)
+}
+
+pub fn folded_body(folded: Design) -> List<Cell> {
+  match folded {
+    :hull(hull) => hull.blocks.map(block => block.at)
+    :mast(mast) => Swing { mast, foot: Cell(0, 0) }.mast_body()
+    :sail(sail) => List.filled_by(sail.widths.size, x => Cell(x, 0))
+  }
+}
+
+pub fn Ship.feed(edit self, name: Str) {
+  @check_stage(name, :bench)
+  @layout = carry.feed(@layout, name, folded_body(@design(name))) catch collision {
+    if collision.obstacle is :part(_) { fail blocked(name, collision) }
+    fail Refusal(
+      "{name} is too tall for the neck, which takes {@layout.bottle.neck_height()} rows."
+    )
+  }
+}
+
+pub fn Ship.withdraw(edit self, name: Str) {
+  @check_stage(name, :loose)
+  @layout = carry.withdraw(@layout, name) catch collision { fail blocked(name, collision) }
+}
+
+// ## In the bottle
+
+pub fn Ship.move(edit self, name: Str, to: Cell) {
+  @check_stage(name, :loose)
+  corner = grid.corner(@layout.body(name)).plus(to.minus(@position(name)))
+  if corner.x < 0 { fail Refusal("{name} would stick out of the mouth.") }
+  @layout = carry.move(@layout, name, corner) catch collision { fail blocked(name, collision) }
+}
+
+// Carries a hull section or a mast to a place, and fastens it there.
+pub fn Ship.fasten(edit self, name: Str, at: Cell, by: Str) {
+  @check_stage(name, :loose)
+  holder = @holder(name, at)
+  @move(name, at)
+  if holder is some(to) { @joints.join(name, to, by) } else { @joints.lay_keel(name, by) }
+}
+
+// The hull section that would hold a part at this place, or none if the part would be the keel.
+fn Ship.holder(self, name: Str, at: Cell) -> Text? {
+  match @design(name) {
+    :hull(_) if @joints.all.is_empty() => {
+      if at.y != 0 {
+        fail Refusal("The first hull section has to sit in the putty, on row 0.")
+      }
+
+      none
+    }
+    :hull(_) => {
+      body = grid.shifted(@layout.body(name), at.minus(@position(name)))
+      for other, _ in @joints.all {
+        if @design(other) is :hull(_) and grid.touch(body, @layout.body(other)) { return other }
+      }
+
+      fail Refusal("{name} wouldn't touch the rest of the hull there.")
+    }
+    :mast(_) => {
+      deck = @hull_at(at.plus(Cell(0, -1)))
+      if deck is none {
+        fail Refusal("A mast's foot has to stand right on top of the hull.")
+      }
+
+      deck
+    }
+    :sail(_) => fail Refusal("A sail goes on a mast: fasten {name} on MAST")
+  }
+}
+
+// Carries a sail to a mast, and fastens it with its bottom row `height` up from the hinge. With no
+// height, it goes just under the masthead.
+pub fn Ship.fasten_sail(edit self, name: Str, mast_name: Str, height: Int?, by: Str) {
+  @check_stage(name, :loose)
+  @check_stage(mast_name, :fastened)
+  :sail(sail) = @design(name) else fail Refusal("{name} isn't a sail.")
+  :mast(mast) = @design(mast_name) else fail Refusal("{mast_name} isn't a mast.")
+  for other, joint in @joints.all {
+    if joint.to == mast_name and @design(other) is :sail(rival) and rival.side == sail.side {
+      fail Refusal("{mast_name} already has {other} on its {sail.side.name}.")
+    }
+  }
+
+  spare = mast.length - sail.widths.size
+  bottom = height else max(spare, 1)
+  if not 1 <= bottom <= spare + 1 { fail Refusal("{name} would run off the end of {mast_name}.") }
+  @move(name, grid.corner(@swing(mast_name).sail_body(sail, bottom)))
+  @joints.join(name, mast_name, by)
+}
+
+pub fn Ship.unfasten(edit self, name: Str) {
+  @check_stage(name, :fastened)
+  @joints.release(name)
+}
