@@ -11,6 +11,9 @@ pub table Bottle | length: Int | height: Int | neck_bottom: Int | neck_top: Int 
 
 pub fn Bottle.neck_height(self) -> Int { @neck_top - @neck_bottom + 1 }
 
+// Every thread leaves by a ring at the inner end of the neck, which keeps it off the glass.
+pub fn Bottle.ring(self) -> Cell { Cell(neck_length - 1, (@neck_bottom + @neck_top) / 2) }
+
 // How many rows above or below the neck a row is.
 pub fn Bottle.rows_from_neck(self, y: grid.Coordinate) -> Int {
   max(max(@neck_bottom - y, y - @neck_top), 0)

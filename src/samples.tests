@@ -2,6 +2,7 @@
 import ./design { Design }
 import ./grid { Cell }
 import ./ship { Part, Ship }
+import ./thread { Thread }
 
 pub fn hull(drawing: Str) -> Design { design.parse_hull(drawing.words().list()) }
 
@@ -20,6 +21,10 @@ pub fn fit(edit ship: Ship, name: Str, take made: Design, x: Int, y: Int) {
 pub fn fit_sail(edit ship: Ship, name: Str, take made: Design, mast: Str) {
   bring_in(edit ship, name, made)
   ship.fasten_sail(name, mast, none, "ann")
+}
+
+pub fn tie(edit ship: Ship, name: Str, slack: Int = 0, eye: Cell? = none, knot: Int? = none) {
+  ship.tie(name, Thread { knot, eye, slack, by: "ann" })
 }
 
 // A flask with a hull, whose deck is row 1 from x = 8 to 25.

@@ -8,6 +8,7 @@ import ./joints { Joints }
 import ./layout { Collision, Layout }
 import ./refusal { Refusal }
 import ./swing { Swing }
+import ./thread { Thread }
 
 pub const max_parts = 40
 
@@ -18,6 +19,7 @@ pub type Ship {
   pub readonly parts: Map<Text, Part> = Map(),
   pub readonly layout: Layout,
   pub readonly joints: Joints = Joints(),
+  pub readonly threads: Map<Text, Thread> = Map(),  // by the part that each is tied to
 }
 
 pub Ship is store.Row
@@ -191,5 +193,36 @@ pub fn Ship.fasten_sail(edit self, name: Str, mast_name: Str, height: Int?, by: 
 
 pub fn Ship.unfasten(edit self, name: Str) {
   @check_stage(name, :fastened)
+  for part, tied in @threads {
+    if part == name or (tied.eye is some(eye) and @layout.body(name).has(eye)) {
+      fail Refusal("Untie the thread on {part} first.")
+    }
+  }
+
   @joints.release(name)
+}
+
+// A part has one thread, so this replaces any that it had.
+pub fn Ship.tie(edit self, name: Str, take tied: Thread) {
+  @check_stage(name, :fastened)
+  match @design(name) {
+    :hull(_) => fail Refusal("Threads go on masts and sails.")
+    :mast(mast) => if tied.knot is some(knot) and not 1 <= knot <= mast.length {
+      fail Refusal("A knot on {name} goes from 1 to {mast.length} up from the hinge.")
+    }
+    :sail(_) => if tied.knot is not none {
+      fail Refusal("A sail is always tied at its outer edge.")
+    }
+  }
+
+  if tied.eye is some(eye) and @hull_at(eye) is none {
+    fail Refusal("An eye has to be screwed into the hull, and there's no hull at {eye}.")
+  }
+
+  @threads[name] = tied
+}
+
+pub fn Ship.untie(edit self, name: Str) {
+  if not @threads.has(name) { fail Refusal("There's no thread on {name}.") }
+  @threads.retain((part, _) => part != name)
 }

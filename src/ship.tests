@@ -1,4 +1,4 @@
-import ./samples { bare_hull, bring_in, fit, hull, sail, sloop }
+import ./samples { bare_hull, bring_in, fit, hull, sail, sloop, tie }
 
 // Returns the reason that an edit is refused, and checks that it changed nothing.
 fn refusal_of(before: Ship, attempt: fn(edit Ship) fails Refusal) -> Text {
@@ -75,4 +75,22 @@ test "only a part on the bench can be redesigned" {
   ship.make("castle", tower)
   expect refusal_of(ship, s => s.feed("castle")).contains("too tall for the neck")
   fit(edit ship, "castle", hull("# # # #"), 25, 2)
+}
+
+test "a thread needs a mast or a sail for its knot, and the hull for its eye" {
+  ship = sloop()
+  expect refusal_of(ship, s => tie(edit s, "keel")) == "Threads go on masts and sails."
+  expect refusal_of(ship, s => tie(edit s, "main", knot: 10)).contains("from 1 to 9")
+  expect refusal_of(ship, s => tie(edit s, "jib", knot: 1)).contains("outer edge")
+  expect refusal_of(ship, s => tie(edit s, "jib", eye: Cell(16, 2))).contains("no hull at 16 2")
+}
+
+test "a part stays fastened while it has a thread's knot or eye" {
+  var ship = sloop()
+  fit(edit ship, "bowsprit", hull("---"), 7, 2)
+  tie(edit ship, "jib", eye: Cell(7, 2))
+  name = each("jib", "bowsprit")
+  expect refusal_of(ship, s => s.unfasten(name)) == "Untie the thread on jib first."
+  ship.untie("jib")
+  ship.unfasten(name)
 }
