@@ -6,10 +6,13 @@ import ./layout { Collision, Layout }
 // Slides a part in under the roof of the neck, as far as it will go. It fails unless all of the
 // part gets past the mouth.
 pub fn feed(before: Layout, name: Str, body: [Cell]) -> Layout fails Collision {
-  var after = before
+  var after = copy before
   start = Cell(-1, before.bottle.neck_top).minus(grid.far_corner(body))
+
+  // allow(slow-guard): every step is meant to be checked.
   after.add(name, grid.shifted(body, start))
   loop {
+    // allow(slow-guard): every step is meant to be checked.
     after.nudge(name, grid.shifted(after.body(name), Cell(1, 0))) catch collision {
       if grid.corner(after.body(name)).x < 0 { fail collision }
       return after
@@ -19,9 +22,10 @@ pub fn feed(before: Layout, name: Str, body: [Cell]) -> Layout fails Collision {
 
 // Carries a part, without turning it, until its lower left corner is at `corner`.
 pub fn move(before: Layout, name: Str, corner: Cell) -> Layout fails Collision {
-  var after = before
+  var after = copy before
   body = before.body(name)
   for offset in route(before, name, corner.minus(grid.corner(body))) {
+    // allow(slow-guard): every step is meant to be checked.
     after.nudge(name, grid.shifted(body, offset))
   }
 
@@ -32,6 +36,8 @@ pub fn move(before: Layout, name: Str, corner: Cell) -> Layout fails Collision {
 pub fn withdraw(before: Layout, name: Str) -> Layout fails Collision {
   size = grid.far_corner(before.body(name)).minus(grid.corner(before.body(name)))
   var after = move(before, name, Cell(-1, before.bottle.neck_top).minus(size))
+
+  // allow(slow-guard): every step is meant to be checked.
   after.remove(name)
   after
 }

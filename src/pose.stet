@@ -68,6 +68,7 @@ fn Pose.place(edit self, part: Str) {
     @swing(part).mast_body()
   }
 
+  // allow(slow-guard): every step is meant to be checked.
   @layout.nudge(part, body) catch collision { fail Hit { part, collision } }
 }
 

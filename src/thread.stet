@@ -14,12 +14,16 @@ pub data Thread {
 
 // Of a thread's `length`, `inside` is needed to get from the knot to the ring, and the giant has
 // `hauled` some out. The rest is slack.
-pub type Line { pub readonly length: Int, pub readonly inside: Int, pub readonly hauled: Int = 0 }
+pub type Line {
+  pub readonly length: Size,
+  pub readonly inside: Size,
+  pub readonly hauled: Size = 0,
+}
   // A thread never has to cover more than its length, and that never changes.
   claim @inside + @hauled <= @length
   claim every method { @length == old @length }
 
-pub fn Line.new(inside: Int, slack: Size) -> Line {
+pub fn Line.new(inside: Size, slack: Size) -> Line {
   claim result.inside == inside and result.slack() == slack
 
   Line { length: inside + slack, inside }
@@ -29,12 +33,13 @@ pub fn Line.slack(self) -> Int { @length - @inside - @hauled }
 
 pub fn Line.haul(edit self, distance: Int) {
   proved require 0 <= distance <= @slack()
+  claim @hauled == old @hauled + distance and @inside == old @inside
 
   @hauled += distance
 }
 
 // Lets the knot go to where it needs this much thread, or returns false if there isn't enough.
-pub fn Line.follow_knot(edit self, inside: Int) -> Bool {
+pub fn Line.follow_knot(edit self, inside: Size) -> Bool {
   claim result == (inside + @hauled <= @length)
   claim @inside == if result { inside } else { old @inside }
 

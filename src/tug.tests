@@ -1,0 +1,171 @@
+import ./design { Mast, Sail, Side }
+import ./grid { Cell }
+import ./samples { bare_hull, bring_in, fit, fit_sail, hull, sail, sloop, tie }
+
+fn hit_by(ship: Ship) -> Text {
+  some(:hit(hit)) = play(ship).snag else return "no hit"
+  "{hit.part} hits {hit.collision.describe()}"
+}
+
+test "slack decides which thread pulls first" {
+  var ship = sloop()
+  tie(edit ship, "jib", slack: 20)
+  tie(edit ship, "main")
+  raising = play(ship)
+  expect raising.snag is none
+  expect raising.events.map(((event, _)) => event)
+    == [:taut("main"), :leaning("main"), :upright("main"), :taut("jib"), :set("jib")]
+}
+
+test "nothing moves until the slack is out, and the giant's arm is only so long" {
+  var ship = sloop()
+  tie(edit ship, "main", slack: 35)
+  raising = play(ship)
+  (_, first) = raising.events[0]
+  expect first.drawn == 35 * span and first.pose.layout == ship.layout
+  expect raising.snag == :out_of_reach
+}
+
+test "a mast that's too tall hits the glass" {
+  var ship = bare_hull()
+  fit(edit ship, "main", design.parse_mast("11"), 16, 2)
+  tie(edit ship, "main")
+  expect hit_by(ship) == "main hits the glass at 19 14"
+}
+
+test "a loose part anywhere in a mast's swing snags it" {
+  x = each(0..=8)
+  y = each(1..=8)
+  if x * x + y * y > 64 { return }
+  var ship = bare_hull()
+  fit(edit ship, "main", design.parse_mast("8"), 16, 2)
+  tie(edit ship, "main")
+  bring_in(edit ship, "crate", hull("#"))
+  ship.move("crate", Cell(16 + x, 3 + y))
+  expect hit_by(ship) == "main hits crate at {16 + x} {3 + y}"
+}
+
+test "of two masts that lie one over the other, the upper has to go first" {
+  var ship = bare_hull()
+  fit(edit ship, "main", design.parse_mast("9"), 18, 2)
+  fit(edit ship, "fore", design.parse_mast("8", "right", "3"), 13, 2)
+  tie(edit ship, "main")
+  tie(edit ship, "fore", slack: 9)
+  expect hit_by(ship).starts_with("main hits fore")
+
+  tie(edit ship, "main", slack: 12)
+  expect play(ship).snag is none
+}
+
+test "a mast that's folded toward the neck needs an eye behind and above its hinge" {
+  var ship = bare_hull()
+  fit(edit ship, "castle", hull("# # # #"), 25, 2)
+  fit(edit ship, "main", design.parse_mast("8", "left"), 18, 2)
+  tie(edit ship, "main", eye: each(none, Cell(25, 1)))
+  expect play(ship).snag == :wrong_way("main", "main")
+
+  tie(edit ship, "main", eye: Cell(25, 5))
+  expect play(ship).snag is none
+}
+
+test "a thread that's led astern holds its mast back, unless it has slack" {
+  var ship = sloop()
+  fit_sail(edit ship, "spanker", sail("right", "4 3 2"), "main")
+  tie(edit ship, "main")
+  tie(edit ship, "spanker", slack: 1, eye: Cell(25, 1))
+  expect play(ship).snag == :held_back("spanker", "main")
+
+  tie(edit ship, "spanker", slack: 22, eye: Cell(25, 1))
+  raising = play(ship)
+  expect raising.snag is none and raising.end.pose.next_to_move("spanker") is none
+  expect raising.end.pose.next_to_move("jib") == "jib"  // It has no thread.
+}
+
+// ## The spec's rules, measured on the cells of random ships
+
+type Small = Int where 0 <= it <= 7
+data SailPlan { side: Side, width: Small, rows: Small, slack: Small, has_eye: Bool }
+
+data MastPlan {
+  place: Small,
+  length: Small,
+  post: Small,
+  folds: Side,
+  slack: Small,
+  sails: [SailPlan?; 2],
+}
+
+// A part that can't be fitted is left where it got to, as a player might leave it.
+fn build(plans: [MastPlan]) -> Ship {
+  var ship = bare_hull()
+  stern = Cell(25, 5)
+  fit(edit ship, "castle", hull("# # # #"), 25, 2)
+  for i, plan in plans {
+    mast = Mast { length: 3 + plan.length, folds: plan.folds, post: (1 + plan.post) % 4 }
+    fit(edit ship, "mast{i}", :mast(mast), 12 + plan.place, 2) catch _ { continue }
+    tie(edit ship, "mast{i}", plan.slack, if plan.folds is :left { stern } else { none })
+    for j, maybe in plan.sails {
+      cut = maybe else continue
+      made = Sail { side: cut.side, widths: List.filled(1 + cut.rows / 2, 1 + cut.width) }
+      fit_sail(edit ship, "sail{i}{j}", :sail(made), "mast{i}") catch _ { continue }
+      tie(edit ship, "sail{i}{j}", 4 * cut.slack, if cut.has_eye { stern } else { none })
+    }
+  }
+
+  ship
+}
+
+fn gap(a: (F64, F64), b: Cell) -> F64 {
+  ((a.0 - F64(b.x)).powi(2) + (a.1 - F64(b.y)).powi(2)).sqrt()
+}
+
+// How many spans a thread needs from its knot to the ring, by trigonometry.
+fn needed(now: Pose, part: Str, tied: Thread) -> F64 {
+  swing.Swing { mast, foot, notch } = now.swing(part)
+  lift = F64(min(notch, 32)).atan2(F64(min(64 - notch, 32)))
+  angle = if mast.folds is :right { lift } else { 180.0.to_radians() - lift }
+  var along = F64(mast.length), across = 0.0
+  if now.ship.design(part) is :sail(cut) {
+    along = F64(now.ship.sail_height(part))
+    body = now.layout.body(part)
+    width = if notch < 64 { 1 } else { grid.far_corner(body).x - grid.corner(body).x + 1 }
+    across = F64(cut.side.sign * width)
+  }
+
+  knot = (
+    F64(foot.x) + along * angle.cos() + across * angle.sin(),
+    F64(foot.y + mast.post) + along * angle.sin() - across * angle.cos(),
+  )
+  eye = tied.eye else return gap(knot, Cell(3, 6))
+  gap(knot, eye) + gap((3.0, 6.0), eye)
+}
+
+test "no thread stretches, and a part only moves when a thread on it is taut" (
+  plans: [MastPlan; 3],
+) {
+  ship = build(plans)
+  start = Pose(ship)
+  var tug = Tug(ship)
+  while not tug.fist.is_empty() {
+    before = copy tug.scene.pose
+    threads = copy tug.fist
+    tug.step() catch _ {
+      expect tug.scene.pose.layout == before.layout
+      return
+    }
+
+    var pulled = List<Text>()
+    for held in threads {
+      length = needed(start, held.part, held.tied) + F64(held.tied.slack)
+      left_inside = length - F64(tug.scene.drawn) / F64(span)
+      expect needed(tug.scene.pose, held.part, held.tied) <= left_inside + 0.001
+      if needed(before, held.part, held.tied) >= left_inside - 0.001 {
+        pulled.push(ship.mast_of(held.part))
+      }
+    }
+
+    for name, body in tug.scene.pose.layout.bodies {
+      expect body == before.layout.body(name) or pulled.has(ship.mast_of(name))
+    }
+  }
+}
