@@ -4,13 +4,15 @@ import ./grid { Cell }
 // How many spans the giant's arm can draw the threads.
 pub const reach = 40
 
+pub type Slack = Int where 0 <= it <= reach  // in spans
+
 // A thread runs from its knot, through its eye if it has one, and out by the ring in the neck.
 pub data Thread {
   knot: Int?,  // how far up a mast it's tied, or none for a masthead or a sail's outer edge
   eye: Cell?,  // a cell of the hull
-  slack: Int,  // in spans
+  slack: Slack,
   by: Text,
-} where 0 <= slack <= reach
+}
 
 // Of a thread's `length`, `inside` is needed to get from the knot to the ring, and the giant has
 // `hauled` some out. The rest is slack.

@@ -1,0 +1,159 @@
+// One bottle in the yard: its ship, its crew and who's inside. This decides who may do what, and
+// when a ship is finished.
+import server/store
+import ./bottle { Bottle }
+import ./design { Design }
+import ./grid { Cell }
+import ./pose { Pose }
+import ./refusal { Refusal }
+import ./ship { Part, Ship }
+import ./thread { Thread }
+import ./tug { Raising }
+
+const max_crew = 20
+
+pub type Berth {
+  pub readonly title: Text,
+  pub readonly owner: Text,
+  pub readonly crew: List<Text>,
+  pub readonly inside: List<Text> = [],
+  pub readonly ship: Ship,
+}
+
+pub Berth is store.Row
+
+pub type Job =
+  | make(part: Text, made: Design)
+  | scrap(part: Text)
+  | feed(part: Text)
+  | withdraw(part: Text)
+  | move(part: Text, to: Cell)
+  | fasten(part: Text, at: Cell)
+  | fasten_sail(part: Text, mast: Text, height: Int?)
+  | unfasten(part: Text)
+  | tie(part: Text, knot: Int?, eye: Cell?, slack: thread.Slack)
+  | untie(part: Text)
+  | climb_in
+  | climb_out
+  | fetch(worker: Text)
+  | invite(player: Text)
+  | dismiss(player: Text)
+
+type Place = inside | outside | either
+
+fn Job.place(self) -> Place {
+  match self {
+    :feed(_) | :climb_in => :outside
+    :move(_, _) | :fasten(_, _) | :fasten_sail(_, _, _) | :unfasten(_) => :inside
+    :tie(_, _, _, _) | :untie(_) | :climb_out => :inside
+    :make(_, _) | :scrap(_) | :withdraw(_) | :fetch(_) | :invite(_) | :dismiss(_) => :either
+  }
+}
+
+pub fn Berth.new(title: Str, kind: Bottle, owner: Str) -> Berth {
+  Berth { title, owner, crew: [owner], ship: Ship(kind) }
+}
+
+// This is the only way for other modules to change a berth.
+pub fn Berth.work(edit self, worker: Str, job: Job) {
+  // Nobody but its crew can change a ship.
+  claim if not (old @crew).has(worker) { fails and identical(self, old self) }
+
+  if not @crew.has(worker) {
+    fail Refusal("You aren't in this crew. Ask {@owner} to invite you.")
+  }
+
+  match (job.place(), @inside.has(worker)) {
+    (:inside, false) => fail Refusal("You're outside the bottle. To climb in, type: in")
+    (:outside, true) => fail Refusal("You're inside the bottle. To climb out, type: out")
+    else => @carry_out(worker, job)
+  }
+}
+
+fn Berth.carry_out(edit self, worker: Str, job: Job) {
+  match job {
+    :make(part, made) => @ship.make(part, Part { design: made, designer: worker })
+    :scrap(part) => @ship.scrap(part)
+    :feed(part) => @ship.feed(part)
+    :withdraw(part) => @ship.withdraw(part)
+    :move(part, to) => @ship.move(part, to)
+    :fasten(part, at) => @ship.fasten(part, at, worker)
+    :fasten_sail(part, mast, height) => @ship.fasten_sail(part, mast, height, worker)
+    :unfasten(part) => @ship.unfasten(part)
+    :tie(part, knot, eye, slack) => @ship.tie(part, Thread { knot, eye, slack, by: worker })
+    :untie(part) => @ship.untie(part)
+    :climb_in => @inside.push(worker)
+    :climb_out => @inside.retain(name => name != worker)
+    :fetch(other) => {
+      at = @inside.find(other) else fail Refusal("{other} isn't in the bottle.")
+      _ = @inside.remove(at)
+    }
+    :invite(player) => @invite(worker, player)
+    :dismiss(player) => @dismiss(worker, player)
+  }
+}
+
+pub fn Berth.check_owner(self, player: Str) {
+  if player != @owner {
+    fail Refusal("Only {@owner}, who began this ship, can do that.")
+  }
+}
+
+fn Berth.invite(edit self, by: Str, player: Str) {
+  @check_owner(by)
+  if @crew.has(player) { fail Refusal("{player} is in the crew already.") }
+  if @crew.size >= max_crew { fail Refusal("A crew has at most {max_crew} people.") }
+  @crew.push(player)
+}
+
+fn Berth.dismiss(edit self, by: Str, player: Str) {
+  @check_owner(by)
+  if player == @owner { fail Refusal("You can't dismiss yourself.") }
+  at = @crew.find(player) else fail Refusal("{player} isn't in the crew.")
+  _ = @crew.remove(at)
+  @inside.retain(name => name != player)
+}
+
+// ## Finishing
+
+pub type Hindrance =
+  | no_sail
+  | on_bench(Text)
+  | loose(Text)
+  | not_raised(Text)
+  | snagged
+  | still_inside(Text)
+
+// Why the giant won't cork the bottle after this raising. If there's nothing, the ship is finished.
+pub fn Berth.hindrances(self, raising: Raising) -> List<Hindrance> {
+  claim if result.is_empty() {
+    @inside.is_empty()
+      and raising.snag is none
+      and every name, _ in @ship.parts { @ship.joints.all.has(name) }
+  }
+
+  var found = List<Hindrance>()
+  for name, _ in @ship.parts {
+    if @part_hindrance(name, raising.end.pose) is some(hindrance) { found.push(hindrance) }
+  }
+
+  if not @ship.parts.any((_, part) => part.design is :sail(_)) { found.push(:no_sail) }
+  if raising.snag is not none { found.push(:snagged) }
+  found + @inside.map(worker => Hindrance.still_inside(worker))
+}
+
+fn Berth.part_hindrance(self, name: Str, raised: Pose) -> Hindrance? {
+  match @ship.stage(name) {
+    :bench => :on_bench(name)
+    :loose => :loose(name)
+    :fastened => if raised.next_to_move(name) is none { none } else { :not_raised(name) }
+  }
+}
+
+// Everyone who designed or fastened one of the ship's parts, or tied one of its threads.
+pub fn Berth.builders(self) -> List<Text> {
+  names = @ship.parts.map((_, part) => part.designer)
+    + @ship.joints.all.map((_, joint) => joint.by)
+    + @ship.threads.map((_, tied) => tied.by)
+  Set.of(names).keys().sorted()
+}

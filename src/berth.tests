@@ -1,0 +1,82 @@
+import ./samples { hull, sail }
+
+fn hindrances_now(berth: Berth) -> List<Hindrance> { berth.hindrances(tug.play(berth.ship)) }
+
+// ann designs and feeds the parts, bo fastens them, cy rigs them, and di only watches.
+fn ready_sloop() -> Berth {
+  var berth = Berth("Minnow", :flask, "ann")
+  for player in ["bo", "cy", "di"] { berth.work("ann", :invite(player)) }
+  for worker in ["bo", "cy", "di"] { berth.work(worker, :climb_in) }
+
+  parts = [
+    ("keel", hull("########")),
+    ("main", design.parse_mast("8")),
+    ("jib", sail("left", "1 2")),
+  ]
+  for (name, made) in parts {
+    berth.work("ann", :make(name, made))
+    berth.work("ann", :feed(name))
+  }
+
+  berth.work("bo", :fasten("keel", Cell(12, 0)))
+  berth.work("bo", :fasten("main", Cell(15, 1)))
+  berth.work("bo", :fasten_sail("jib", "main", none))
+  berth.work("cy", :tie("jib", none, none, 0))
+  for worker in ["bo", "cy", "di"] { berth.work(worker, :climb_out) }
+
+  berth
+}
+
+test "a whole ship with everyone out is finished, and those who worked on it are its builders" {
+  expect hindrances_now(ready_sloop()) == []
+  expect ready_sloop().builders() == ["ann", "bo", "cy"]
+  expect hindrances_now(Berth("Empty", :flask, "ann")) == [:no_sail]
+}
+
+test "a worker inside holds the ship up, until they're out one way or another" {
+  var berth = ready_sloop()
+  berth.work("di", :climb_in)
+  expect hindrances_now(berth) == [:still_inside("di")]
+
+  (by, job) = each(("di", Job.climb_out), ("bo", Job.fetch("di")), ("ann", Job.dismiss("di")))
+  berth.work(by, job)
+  expect hindrances_now(berth) == []
+}
+
+test "a part that's on the bench, or only resting on the hull, holds the ship up" {
+  var berth = ready_sloop()
+  berth.work("ann", :make("crate", hull("#")))
+  expect hindrances_now(berth) == [:on_bench("crate")]
+
+  for job in [Job.feed("crate"), :climb_in, :move("crate", Cell(12, 1)), :climb_out] {
+    berth.work("ann", job)
+  }
+
+  expect hindrances_now(berth) == [:loose("crate")]
+}
+
+test "a sail that stays furled holds the ship up" {
+  var berth = ready_sloop()
+  for job in [Job.climb_in, :untie("jib"), :tie("main", none, none, 0), :climb_out] {
+    berth.work("ann", job)
+  }
+
+  expect hindrances_now(berth) == [:not_raised("jib")]
+}
+
+test "parts are fed from outside, and worked on inside" {
+  var berth = ready_sloop()
+  berth.work("ann", :make("crate", hull("#")))
+  expect berth.work("ann", :untie("jib")) fails Refusal { .. }
+  berth.work("ann", :climb_in)
+  expect berth.work("ann", each(:feed("crate"), :climb_in)) fails Refusal { .. }
+}
+
+test "only the owner chooses the crew, and someone who's dismissed can do no more" {
+  var berth = ready_sloop()
+  expect berth.work("bo", each(:invite("eve"), :dismiss("cy"))) fails Refusal { .. }
+  expect berth.work("ann", :dismiss("ann")) fails Refusal { .. }
+  berth.work("ann", :dismiss("bo"))
+  expect berth.work("bo", :climb_in) fails Refusal { .. }
+  expect berth.builders().has("bo")
+}
