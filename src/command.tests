@@ -1,0 +1,24 @@
+expect parse("  BEGIN  Flask  The Merry  Widow ") == :act(:begin(:flask, "The Merry  Widow"))
+expect parse("fasten Jib on main at 2") == :act(:work(:fasten_sail("jib", "main", 2)))
+expect parse("tie main") == :act(:work(:tie("main", none, none, 0)))
+expect parse("tie main slack 3 via 20 1 at 5") == :act(:work(:tie("main", 5, Cell(20, 1), 3)))
+
+test "a line that's wrong is refused" {
+  line = each(
+    "dance",
+    "begin flask",
+    "begin jar Minnow",
+    "begin flask a\rb",
+    "move keel -1 0",
+    "move keel 1 100",
+    "tie main via 3",
+    "tie main slack 41",
+    "yard 0",
+  )
+  expect parse(line) fails Refusal { .. }
+}
+
+test "no line crashes the parser" (parts: List<Text>) {
+  verb = each("", "begin flask", "hull a", "mast a", "sail a left", "fasten a", "tie a", "visit")
+  _ = parse("{verb} {parts.join(" ")}") catch _ { return }
+}
