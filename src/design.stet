@@ -41,6 +41,16 @@ pub type Design = hull(Hull) | mast(Mast) | sail(Sail)
 
 pub fn Sail.width(self) -> Int { @widths.max() else panic("a sail has a row") }
 
+// The sail's cells when it's set, measured from its mast.
+pub fn Sail.shape(self) -> List<Cell> {
+  var cells = List<Cell>()
+  for y, width in @widths {
+    cells += List.filled_by(width, x => Cell(@side.sign * (x + 1), y))
+  }
+
+  cells
+}
+
 // The row at whose end a thread is tied.
 pub fn Sail.widest_row(self) -> Int { @widths.find(@width()) else panic("one row is widest") }
 

@@ -28,6 +28,24 @@ fn log_in(connection: Str, player: Str) {
   expect send(connection, "login {player} tar-and-twine").starts_with("Welcome to the yard")
 }
 
+// Sends each line, and expects that none is refused. Returns the last reply.
+fn play(player: Str, lines: [Str]) -> Text {
+  var reply = ""
+  for line in lines {
+    reply = send(player, line)
+    expect not reply.is_empty() and not reply.lines().any(said => said.starts_with("!"))
+  }
+
+  reply
+}
+
+// Leaves the player inside the bottle, with a sloop that's ready to raise.
+fn rig_sloop(player: Str) {
+  _ = play(player, ["begin flask Minnow", "hull keel ########", "mast main 8", "sail jib left 1 2"])
+  _ = play(player, ["feed keel", "feed main", "feed jib", "in", "fasten keel 12 0"])
+  _ = play(player, ["fasten main 15 1", "fasten jib on main", "tie jib"])
+}
+
 test "a name belongs to whoever has its password, even after a power failure" {
   with_server(() => {
     sign_up("ann")
@@ -70,5 +88,62 @@ test "a shutdown doesn't wait for an idle player" {
     send_sigterm()
     expect since.exit_codes() == [0]
     expect checkpoint().at - since.at < 1000
+  })
+}
+
+test "a player comes back to the ship as they left it" {
+  with_server(() => {
+    sign_up("ann")
+    rig_sloop("ann")
+    view = send("ann", "look")
+    expect view.contains("  jib: sail 2 by 2, opens left; fastened at 21 3; tied slack 0\n")
+    expect view.contains("Inside: ann.")
+
+    power_loss()
+    start([])
+    log_in("back", "ann")
+    expect send("back", "look") == view
+  })
+}
+
+test "a slip of the fingers doesn't end a session" {
+  with_server(() => {
+    sign_up("ann")
+    for line in ["dance", "look", "in", "visit 7", "x".repeat(600)] {
+      expect send("ann", line).starts_with("! ")
+    }
+
+    reply = write_bytes("ann", "\r\nquit\r\n", 1s)
+    expect reply.bytes() == "Fair winds.\n" and reply.is_closed()
+  })
+}
+
+test "a visitor can look, but can't work until they're invited" {
+  with_server(() => {
+    for player in ["ann", "bo"] { sign_up(player) }
+    _ = play("ann", ["begin magnum Minnow"])
+    expect play("bo", ["yard"]).contains("Bottle 1: \"Minnow\", in ann's magnum")
+    _ = play("bo", ["visit 1"])
+    expect send("bo", "in") == "! You aren't in this crew. Ask ann to invite you.\n"
+
+    _ = play("ann", ["invite bo"])
+    _ = play("bo", ["in"])
+    expect send("bo", "abandon 1") == "! Only ann, who began this ship, can do that.\n"
+    expect send("bo", "begin flask Sprat").starts_with("! You're inside a bottle.")
+    expect send("ann", "abandon 1").ends_with("! bo is still inside.\n")
+    expect play("ann", ["fetch bo", "abandon 1", "yard"]) == "The yard has 0 unfinished ships.\n"
+  })
+}
+
+test "when two workers carry parts to one place at once, only one gets there" {
+  with_server(() => {
+    for player in ["ann", "bo"] { sign_up(player) }
+    _ = play("ann", ["begin flask Minnow", "invite bo", "hull ann ###", "hull bo ###"])
+    _ = play("ann", ["feed ann", "feed bo", "in"])
+    _ = play("bo", ["visit 1", "in"])
+    replies =
+      simulate(only: [], () => tasks.map(["ann", "bo"], who => send(who, "move {who} 12 0")))
+    expect replies.count(reply => reply.contains("won't go")) == 1
+    expect send("ann", "look").count("loose at 12 0") == 1
   })
 }

@@ -1,8 +1,9 @@
 // Draws a bottle in ASCII, within 80 columns. A cell is two characters wide, so it's about square.
 import ./bottle { Bottle, neck_length }
-import ./design { Hull, Sail }
+import ./design { Design, Hull, Sail }
 import ./grid { Cell }
 import ./pose { Pose }
+import ./ship
 import ./swing { nearest, Point, span, upright }
 
 // The open air that's shown left of the mouth, in characters.
@@ -15,7 +16,7 @@ type Canvas { rows: List<List<u8>> }
 
 pub fn draw(now: Pose, extras: Extras = Extras {}) -> Text {
   kind = now.layout.bottle
-  var canvas = Canvas(kind)
+  var canvas = Canvas(kind.length, kind.height)
   canvas.draw_glass(kind)
   for name, body in now.layout.bodies {
     match now.ship.design(name) {
@@ -39,8 +40,23 @@ pub fn draw(now: Pose, extras: Extras = Extras {}) -> Text {
   canvas.text(kind, has_rulers: not extras.is_corked)
 }
 
-fn Canvas.new(kind: Bottle) -> Canvas {
-  Canvas { rows: List.filled(kind.height + 2, List.filled(margin + 2 * kind.length + 2, u8(' '))) }
+// A part by itself. A mast is shown folded, and a sail set.
+pub fn draw_design(made: Design) -> Text {
+  shape = if made is :sail(sail) { sail.shape() } else { ship.folded_body(made) }
+  body = shape.map(cell => cell.minus(grid.corner(shape)))
+  far = grid.far_corner(body)
+  var canvas = Canvas(far.x + 1, far.y + 1)
+  match made {
+    :hull(hull) => canvas.draw_hull(hull, body)
+    :mast(mast) => canvas.draw_mast(mast.post, body)
+    :sail(sail) => canvas.draw_sail(sail, body, is_aloft: true)
+  }
+
+  canvas.rows[1..far.y + 2].reversed().map(row => "{row.utf8_lossy().trim_end()}\n").join("")
+}
+
+fn Canvas.new(length: Int, height: Int) -> Canvas {
+  Canvas { rows: List.filled(height + 2, List.filled(margin + 2 * length + 2, u8(' '))) }
 }
 
 fn Canvas.write(edit self, column: Int, y: Int, text: Str) {

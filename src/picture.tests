@@ -39,3 +39,5 @@ test "a finished sloop is drawn with its sail set and a cork" {
 }
 
 expect draw(Pose(Ship(each(Bottle.all)))).lines().all(line => line.size < 80)
+expect draw_design(samples.sail("left", "1 3")) == "       (:\n   (:::::\n"
+expect draw_design(design.parse_mast("2", "left")) == "   ----@@\n       ||\n"

@@ -1,9 +1,22 @@
 // Handles one connection.
+import error
 import net
 import tasks
 import server/account
 import server/listener
+import server/rate
+import server/rules
+import ./actions
+import ./command
 import ./gate
+import ./refusal { Refusal }
+import ./state { database }
+import ./views
+
+const max_line_size = 512
+
+// The burst is large enough to paste the commands for a whole ship.
+const commands = rate.Rate { name: "commands", n: 5, burst: 250 }
 
 pub const options: listener.Options = listener.Options {
   idle_timeout: 5m,
@@ -17,6 +30,46 @@ pub const options: listener.Options = listener.Options {
 pub fn handle_connection(edit connection: listener.Connection) {
   player = gate.admit(edit connection) else return
   connection.send("Welcome to the yard, {player}.\n")
+  connection.idle_timeout = 1h
+  loop {
+    line = next_line(edit connection) else continue
+    reply = respond(player, line) catch refusal { "! {refusal.reason}\n" }
+    connection.send(reply else return connection.send("Fair winds.\n"))
+  }
+}
+
+// Returns none if there's nothing to answer.
+fn next_line(edit connection: listener.Connection) -> Text? {
+  connection.mark_idle()
+  line = connection.read_line(max_line_size) catch :too_long {
+    connection.skip_line()
+    connection.send("! That line is too long.\n")
+    return none
+  }
+
+  if line.trim().is_empty() { none } else { line.utf8_lossy() }
+}
+
+// Returns none if the player quits.
+fn respond(player: Str, line: Str) -> Text? {
+  if not rate.spend(commands, player, 1) { fail Refusal("Steady on. Try that again in a moment.") }
+  match command.parse(line) {
+    :ask(query) => views.answer(database.state(), player, query)
+    :act(action) => act(player, action)
+    :quit => none
+  }
+}
+
+// The reply only comes once the action is on disk.
+fn act(player: Str, action: command.Action) -> Text {
+  database.change(
+    rules.no_caller(),
+    (state, _) => actions.run(edit state, player, action),
+  ) catch error.Error(failure) {
+    Log.line("can't save an action: {failure}")
+    if failure.had_no_effect() { fail Refusal("That couldn't be saved. Try again later.") }
+    fail Refusal("That may not have been saved. Look before you try again.")
+  }
 }
 
 pub fn send_goodbye(socket: net.Conn, reason: listener.EndReason) {

@@ -1,0 +1,65 @@
+// The commands that write. Each edits a draft of the State, which is discarded if it's refused.
+import ./berth { Berth, Job }
+import ./bottle { Bottle }
+import ./command { Action }
+import ./refusal { Refusal }
+import ./state { Site, State }
+import ./views
+
+const max_unfinished = 3  // for each owner
+
+// Returns the reply.
+pub fn run(edit state: State, player: Str, action: Action) -> Text {
+  match action {
+    :begin(kind, title) => begin(edit state, player, kind, title)
+    :visit(number) => visit(edit state, player, number)
+    :abandon(number) => abandon(edit state, player, number)
+    :work(job) => work(edit state, player, job)
+  }
+}
+
+fn begin(edit state: State, player: Str, kind: Bottle, title: Str) -> Text {
+  if state.sites.count_by(it => it.owner, player) >= max_unfinished {
+    fail Refusal("You have {max_unfinished} bottles already. Finish or abandon one first.")
+  }
+
+  state.bottles_begun += 1
+  number = state.bottles_begun
+  state.sites.insert(number, Site { berth: Berth(title, kind, player) })
+  visit(edit state, player, number)
+}
+
+fn visit(edit state: State, player: Str, number: Int) -> Text {
+  if current_site(state, player) is some((_, site)) and site.berth.inside.has(player) {
+    fail Refusal("You're inside a bottle. To climb out, type: out")
+  }
+
+  _ = state.players.update(player, row => { row.at = number })
+  views.bottle(state, number) else fail Refusal("There's no bottle {number}.")
+}
+
+fn abandon(edit state: State, player: Str, number: Int) -> Text {
+  site = state.sites.get(number) else fail Refusal("There's no unfinished bottle {number}.")
+  site.berth.check_owner(player)
+  if site.berth.inside.first() is some(worker) { fail Refusal("{worker} is still inside.") }
+  state.sites.remove(number)
+  "The giant sighs, and rinses out bottle {number}.\n"
+}
+
+fn work(edit state: State, player: Str, job: Job) -> Text {
+  var (number, site) = current_site(state, player)
+    else fail Refusal("You aren't at an unfinished bottle. Begin one, or visit one in the yard.")
+  if job is :invite(guest) and not state.players.has(guest) {
+    fail Refusal("Nobody called {guest} works here.")
+  }
+
+  site.berth.work(player, job)
+  reply = "{views.deed(player, job)}\n{views.outcome(site.berth, job)}"
+  state.sites.put(number, site)
+  reply
+}
+
+fn current_site(state: State, player: Str) -> (Int, Site)? {
+  number = try state.whereabouts(player)
+  (number, try state.sites.get(number))
+}
