@@ -2,6 +2,7 @@
 import ./berth { Berth, Job }
 import ./bottle { Bottle }
 import ./command { Action }
+import ./news { Notice }
 import ./refusal { Refusal }
 import ./state { Site, State }
 import ./views
@@ -15,6 +16,11 @@ pub fn run(edit state: State, player: Str, action: Action) -> Text {
     :visit(number) => visit(edit state, player, number)
     :abandon(number) => abandon(edit state, player, number)
     :work(job) => work(edit state, player, job)
+    :say(text) => {
+      line = "{player} says: {text}"
+      state.news.post(Notice { audience: :everyone, author: player, line })
+      "{line}\n"
+    }
   }
 }
 
@@ -26,6 +32,8 @@ fn begin(edit state: State, player: Str, kind: Bottle, title: Str) -> Text {
   state.bottles_begun += 1
   number = state.bottles_begun
   state.sites.insert(number, Site { berth: Berth(title, kind, player) })
+  line = "{player} begins \"{title}\" in bottle {number}."
+  state.news.post(Notice { audience: :everyone, author: player, line })
   visit(edit state, player, number)
 }
 
@@ -43,7 +51,9 @@ fn abandon(edit state: State, player: Str, number: Int) -> Text {
   site.berth.check_owner(player)
   if site.berth.inside.first() is some(worker) { fail Refusal("{worker} is still inside.") }
   state.sites.remove(number)
-  "The giant sighs, and rinses out bottle {number}.\n"
+  line = "The giant sighs, and rinses out bottle {number}."
+  state.news.post(Notice { audience: :at_bottle(number), author: player, line })
+  "{line}\n"
 }
 
 fn work(edit state: State, player: Str, job: Job) -> Text {
@@ -54,7 +64,14 @@ fn work(edit state: State, player: Str, job: Job) -> Text {
   }
 
   site.berth.work(player, job)
-  reply = "{views.deed(player, job)}\n{views.outcome(site.berth, job)}"
+  if job is :invite(guest) and state.whereabouts(guest) != number {
+    invitation = "{player} takes you into a crew. To join them, type: visit {number}"
+    state.news.post(Notice { audience: :player(guest), author: player, line: invitation })
+  }
+
+  line = views.deed(player, job)
+  state.news.post(Notice { audience: :at_bottle(number), author: player, line })
+  reply = "{line}\n{views.outcome(site.berth, job)}"
   state.sites.put(number, site)
   reply
 }

@@ -16,6 +16,7 @@ pub type Action =
   | visit(number: Int)
   | abandon(number: Int)
   | work(Job)
+  | say(Text)
 
 pub type Command = ask(Query) | act(Action) | quit
 
@@ -30,6 +31,7 @@ pub fn parse(line: Str) -> Command {
     ("yard", []) => :ask(:yard(1))
     ("yard", [page]) => :ask(:yard(ordinal(page, "A page")))
     ("begin", [_, _, ..]) => :act(parse_begin(rest))
+    ("say", [_, ..]) => :act(:say(printable(rest)))
     ("visit", [number]) => :act(:visit(ordinal(number, "A bottle's number")))
     ("abandon", [number]) => :act(:abandon(ordinal(number, "A bottle's number")))
     else => :act(:work(parse_job(verb, arguments)))

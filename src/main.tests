@@ -13,8 +13,11 @@ fn send(connection: Str, line: Str) -> Text {
   write_bytes(connection, "{line}\n", 5s).bytes().utf8_lossy()
 }
 
+// Returns what has been sent to a connection since it last read.
+fn listen(connection: Str) -> Text { write_bytes(connection, "", 1s).bytes().utf8_lossy() }
+
 fn connect(connection: Str) {
-  expect write_bytes(connection, "", 1s).bytes().starts_with("THE GIANT'S BOTTLED FLEET\n")
+  expect listen(connection).starts_with("THE GIANT'S BOTTLED FLEET\n")
 }
 
 // Signs up on a connection that's named after the player.
@@ -145,5 +148,20 @@ test "when two workers carry parts to one place at once, only one gets there" {
       simulate(only: [], () => tasks.map(["ann", "bo"], who => send(who, "move {who} 12 0")))
     expect replies.count(reply => reply.contains("won't go")) == 1
     expect send("ann", "look").count("loose at 12 0") == 1
+  })
+}
+
+test "work is seen at its own bottle, and talk is heard all over the yard" {
+  with_server(() => {
+    for player in ["ann", "bo", "cy"] { sign_up(player) }
+
+    _ = play("ann", ["begin flask Minnow", "invite bo"])
+    begun = "* ann begins \"Minnow\" in bottle 1.\n"
+    expect listen("bo") == "{begun}* ann takes you into a crew. To join them, type: visit 1\n"
+    _ = play("bo", ["visit 1"])
+
+    expect play("ann", ["in", "say Ahoy!"]) == "ann says: Ahoy!\n"
+    expect listen("bo") == "* ann crawls in through the neck.\n* ann says: Ahoy!\n"
+    expect listen("cy") == "{begun}* ann says: Ahoy!\n"
   })
 }

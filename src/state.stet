@@ -2,6 +2,7 @@
 import server/saved_state
 import server/store
 import ./berth { Berth }
+import ./news { News }
 
 // `at` is the number of the bottle that the player last began or visited.
 pub data Player { password_hash: Text, at: Int? = none }
@@ -19,6 +20,7 @@ pub type State {
   pub players: store.Table<Text, Player> = store.Table(),
   pub bottles_begun: Int = 0,
   pub sites: store.Table<Int, Site, store.InMemory, SiteIndexes> = store.Table(),
+  pub news: News = News(),
 }
 
 pub State is store.Tables

@@ -9,6 +9,7 @@ import server/rules
 import ./actions
 import ./command
 import ./gate
+import ./news { Notice }
 import ./refusal { Refusal }
 import ./state { database }
 import ./views
@@ -31,22 +32,35 @@ pub fn handle_connection(edit connection: listener.Connection) {
   player = gate.admit(edit connection) else return
   connection.send("Welcome to the yard, {player}.\n")
   connection.idle_timeout = 1h
+  var seen = database.state().news.latest()
   loop {
-    line = next_line(edit connection) else continue
+    for notice in take_news(player, edit seen) { connection.send("* {notice.line}\n") }
+
+    line = next_line(edit connection, seen) else continue
     reply = respond(player, line) catch refusal { "! {refusal.reason}\n" }
     connection.send(reply else return connection.send("Fair winds.\n"))
   }
 }
 
-// Returns none if there's nothing to answer.
-fn next_line(edit connection: listener.Connection) -> Text? {
+fn take_news(player: Str, edit seen: Int) -> List<Notice> {
+  now = database.state()
+  now.news.after(replace(edit seen, now.news.latest()), player, now.whereabouts(player))
+}
+
+// Returns none if there's news first, or the line needs no more of an answer.
+fn next_line(edit connection: listener.Connection, seen: Int) -> Text? {
+  watch = database.watch(state => state.news.latest() > seen) catch _ {
+    fail listener.EndReason.aborted
+  }
+
   connection.mark_idle()
-  line = connection.read_line(max_line_size) catch :too_long {
+  input = connection.read_line_or(max_line_size, watch.key, () => watch.is_due()) catch :too_long {
     connection.skip_line()
     connection.send("! That line is too long.\n")
     return none
   }
 
+  line = try input
   if line.trim().is_empty() { none } else { line.utf8_lossy() }
 }
 
