@@ -2,20 +2,23 @@
 import ./berth { Berth, Job }
 import ./bottle { Bottle }
 import ./command { Action }
+import ./giant
 import ./news { Notice }
 import ./refusal { Refusal }
 import ./state { Site, State }
 import ./views
 
-const max_unfinished = 3  // for each owner
+// Each owner's quotas.
+const max_unfinished = 3
+const max_shelved = 1000
 
 // Returns the reply.
-pub fn run(edit state: State, player: Str, action: Action) -> Text {
+pub fn run(edit state: State, player: Str, action: Action, now: Moment) -> Text {
   match action {
-    :begin(kind, title) => begin(edit state, player, kind, title)
-    :visit(number) => visit(edit state, player, number)
+    :begin(kind, title) => begin(edit state, player, kind, title, now)
+    :visit(number) => visit(edit state, player, number, now)
     :abandon(number) => abandon(edit state, player, number)
-    :work(job) => work(edit state, player, job)
+    :work(job) => work(edit state, player, job, now)
     :say(text) => {
       line = "{player} says: {text}"
       state.news.post(Notice { audience: :everyone, author: player, line })
@@ -24,9 +27,13 @@ pub fn run(edit state: State, player: Str, action: Action) -> Text {
   }
 }
 
-fn begin(edit state: State, player: Str, kind: Bottle, title: Str) -> Text {
+fn begin(edit state: State, player: Str, kind: Bottle, title: Str, now: Moment) -> Text {
   if state.sites.count_by(it => it.owner, player) >= max_unfinished {
     fail Refusal("You have {max_unfinished} bottles already. Finish or abandon one first.")
+  }
+
+  if state.shelf.count_by(it => it.owner, player) >= max_shelved {
+    fail Refusal("Your part of the shelf is full. Lend a hand in someone else's crew.")
   }
 
   state.bottles_begun += 1
@@ -34,16 +41,16 @@ fn begin(edit state: State, player: Str, kind: Bottle, title: Str) -> Text {
   state.sites.insert(number, Site { berth: Berth(title, kind, player) })
   line = "{player} begins \"{title}\" in bottle {number}."
   state.news.post(Notice { audience: :everyone, author: player, line })
-  visit(edit state, player, number)
+  visit(edit state, player, number, now)
 }
 
-fn visit(edit state: State, player: Str, number: Int) -> Text {
-  if current_site(state, player) is some((_, site)) and site.berth.inside.has(player) {
+fn visit(edit state: State, player: Str, number: Int, now: Moment) -> Text {
+  if state.is_inside(player) {
     fail Refusal("You're inside a bottle. To climb out, type: out")
   }
 
   _ = state.players.update(player, row => { row.at = number })
-  views.bottle(state, number) else fail Refusal("There's no bottle {number}.")
+  views.bottle(state, number, now)
 }
 
 fn abandon(edit state: State, player: Str, number: Int) -> Text {
@@ -56,14 +63,16 @@ fn abandon(edit state: State, player: Str, number: Int) -> Text {
   "{line}\n"
 }
 
-fn work(edit state: State, player: Str, job: Job) -> Text {
-  var (number, site) = current_site(state, player)
+fn work(edit state: State, player: Str, job: Job, now: Moment) -> Text {
+  var (number, site) = state.current_site(player)
     else fail Refusal("You aren't at an unfinished bottle. Begin one, or visit one in the yard.")
   if job is :invite(guest) and not state.players.has(guest) {
     fail Refusal("Nobody called {guest} works here.")
   }
 
+  before = copy site.berth
   site.berth.work(player, job)
+  giant.schedule(edit site, before, now)
   if job is :invite(guest) and state.whereabouts(guest) != number {
     invitation = "{player} takes you into a crew. To join them, type: visit {number}"
     state.news.post(Notice { audience: :player(guest), author: player, line: invitation })
@@ -71,12 +80,7 @@ fn work(edit state: State, player: Str, job: Job) -> Text {
 
   line = views.deed(player, job)
   state.news.post(Notice { audience: :at_bottle(number), author: player, line })
-  reply = "{line}\n{views.outcome(site.berth, job)}"
+  reply = "{line}\n{views.outcome(site, job, now)}"
   state.sites.put(number, site)
   reply
-}
-
-fn current_site(state: State, player: Str) -> (Int, Site)? {
-  number = try state.whereabouts(player)
-  (number, try state.sites.get(number))
 }

@@ -9,7 +9,8 @@ import ./words { name }
 
 const max_title_chars = 40
 
-pub type Query = look | yard(page: Int)
+// With no number, a query is about the bottle that the player is at.
+pub type Query = look(number: Int?) | replay(number: Int?) | yard(page: Int) | shelf(page: Int)
 
 pub type Action =
   | begin(kind: Bottle, title: Text)
@@ -27,7 +28,12 @@ pub fn parse(line: Str) -> Command {
   arguments = lower.words().list()
   match (verb[..], arguments[..]) {
     ("quit", []) => :quit
-    ("look" | "l", []) => :ask(:look)
+    ("look" | "l", []) => :ask(:look(none))
+    ("look" | "l", [number]) => :ask(:look(ordinal(number, "A bottle's number")))
+    ("replay", []) => :ask(:replay(none))
+    ("replay", [number]) => :ask(:replay(ordinal(number, "A bottle's number")))
+    ("shelf", []) => :ask(:shelf(1))
+    ("shelf", [page]) => :ask(:shelf(ordinal(page, "A page")))
     ("yard", []) => :ask(:yard(1))
     ("yard", [page]) => :ask(:yard(ordinal(page, "A page")))
     ("begin", [_, _, ..]) => :act(parse_begin(rest))

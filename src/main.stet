@@ -6,14 +6,24 @@ import net
 import system
 import tasks
 import server/account
+import server/jobs
 import server/listener
 import server/saved_state
+import ./giant
 import ./state { database }
 import ./talk
 
 data Options is cli.Cli {
   listen: net.Address,  // where players connect
   data: cli.File?,      // the folder that holds the yard (data by default)
+}
+
+fn do_the_giants_rounds() {
+  jobs.when_due(
+    database,
+    state => state.sites.times(it => it.tug),
+    (state, tx, number) => giant.tug_bottle(edit state, number, tx.now),
+  )
 }
 
 fn serve(options: Options) {
@@ -24,6 +34,7 @@ fn serve(options: Options) {
     port => Console.line("listening on {options.listen.line_with_port(port)}"),
     connection => talk.handle_connection(edit connection),
     talk.send_goodbye,
+    background: do_the_giants_rounds,
   )
   if not has_listened { tasks.quit(1) }
 }

@@ -1,6 +1,6 @@
 // These tests run the real main on a simulated network, disk and clock.
 import tasks
-import server/scenarios { checkpoint, power_loss, send_sigterm, start, write_bytes }
+import server/scenarios { checkpoint, power_loss, send_sigterm, start, wait, write_bytes }
 
 with scenarios
 
@@ -47,6 +47,12 @@ fn rig_sloop(player: Str) {
   _ = play(player, ["begin flask Minnow", "hull keel ########", "mast main 8", "sail jib left 1 2"])
   _ = play(player, ["feed keel", "feed main", "feed jib", "in", "fasten keel 12 0"])
   _ = play(player, ["fasten main 15 1", "fasten jib on main", "tie jib"])
+}
+
+// Returns all that a player is sent while the giant makes his next round.
+fn await_tug(connection: Str) -> Text {
+  wait(giant.interval + 10s)
+  listen(connection)
 }
 
 test "a name belongs to whoever has its password, even after a power failure" {
@@ -98,6 +104,7 @@ test "a player comes back to the ship as they left it" {
   with_server(() => {
     sign_up("ann")
     rig_sloop("ann")
+    _ = await_tug("ann")  // After that there's no countdown in the view.
     view = send("ann", "look")
     expect view.contains("  jib: sail 2 by 2, opens left; fastened at 21 3; tied slack 0\n")
     expect view.contains("Inside: ann.")
@@ -163,5 +170,69 @@ test "work is seen at its own bottle, and talk is heard all over the yard" {
     expect play("ann", ["in", "say Ahoy!"]) == "ann says: Ahoy!\n"
     expect listen("bo") == "* ann crawls in through the neck.\n* ann says: Ahoy!\n"
     expect listen("cy") == "{begun}* ann says: Ahoy!\n"
+  })
+}
+
+test "a ship is shelved with its builders' names once the last worker is out" {
+  with_server(() => {
+    for player in ["ann", "bo"] { sign_up(player) }
+
+    rig_sloop("ann")
+    _ = play("ann", ["invite bo"])
+    _ = play("bo", ["visit 1", "in", "tie main"])
+    _ = play("ann", ["out"])
+    outside = await_tug("ann")
+    expect outside.contains("jib billows out") and outside.ends_with("  Still inside: bo\n")
+    expect listen("bo").ends_with("  Still inside: bo\nYou had to duck. To see it, type: replay\n")
+    expect send("ann", "shelf") == "The giant's shelf holds 0 ships.\n"
+    expect await_tug("ann") == ""  // Nothing has changed, so the giant passes by.
+
+    _ = play("bo", ["out"])
+    expect await_tug("bo").ends_with("* The giant shelves \"Minnow\", by ann, bo. Type: look 1\n")
+    for line in ["in", "abandon 1"] { expect send("bo", line).starts_with("! ") }
+
+    power_loss()
+    start([])
+    sign_up("cy")
+    expect send("cy", "shelf").contains("No. 1: \"Minnow\"\n    | Built by ann, bo\n")
+    expect not send("cy", "shelf 2").contains("Minnow")
+    expect send("cy", "replay 1").count("main creaks halfway up") == 1
+    expect await_tug("cy").ends_with("pushes the cork home.\n")
+  })
+}
+
+test "a worker who climbs in as the giant tugs is never corked in" {
+  with_server(() => {
+    sign_up("ann")
+    rig_sloop("ann")
+    _ = await_tug("ann")
+    seconds = play("ann", ["out"]).words().filter_map(word => word.to_int())[0]
+    wait(Duration.from_seconds(seconds) - each(1200ms, 600ms, 0ms))
+    reply = simulate(only: [], () => send("ann", "in"))
+
+    _ = await_tug("ann")
+    expect reply.contains("ann crawls in") != send("ann", "shelf").contains("Minnow")
+  })
+}
+
+test "whatever fails, a worker who was told they're out gets their ship on the shelf, once" {
+  set_time_limit(120s)
+  with_server(() => {
+    sign_up("ann")
+    rig_sloop("ann")
+    reply = simulate(() => {
+      answer = send("ann", "out")
+      wait(giant.interval)
+      answer
+    })
+
+    wait(2m)  // A tug that couldn't be saved is tried again within a minute.
+    log_in("back", "ann")
+    yard = send("back", "yard")
+    if send("back", "shelf").starts_with("The giant's shelf holds 1 ship.") {
+      expect yard == "The yard has 0 unfinished ships.\n"
+    } else {
+      expect not reply.contains("ann crawls out") and send("back", "look").contains("Inside: ann.")
+    }
   })
 }

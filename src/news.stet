@@ -1,6 +1,7 @@
 // What players are told without asking. The latest notices are numbered in a table, and each
 // connection reads on from the last that it saw, so a slow reader holds nobody up.
 import server/store
+import ./film { Film }
 
 // A reader who falls further behind than this misses some.
 const max_notices = 1000
@@ -8,7 +9,7 @@ const max_notices = 1000
 pub type Audience = everyone | at_bottle(Int) | player(Text)
 
 // `author` is left out of the audience, since they get a reply.
-pub data Notice { audience: Audience, author: Text?, line: Text }
+pub data Notice { audience: Audience, author: Text?, line: Text, film: Frozen<Film>? = none }
 
 pub type News { notices: store.Table<Int, Notice, store.Unsaved> = store.Table() }
 

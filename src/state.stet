@@ -2,24 +2,51 @@
 import server/saved_state
 import server/store
 import ./berth { Berth }
+import ./film { Film }
 import ./news { News }
 
 // `at` is the number of the bottle that the player last began or visited.
 pub data Player { password_hash: Text, at: Int? = none }
 
 // A bottle that's being worked on.
-pub data Site { berth: Berth }
+pub data Site { berth: Berth, tugs: Int = 0, tug_at: Moment? = none }
 
-pub data SiteIndexes { owner: store.Index<Text> }
+pub data SiteIndexes { owner: store.Index<Text>, tug: store.Due }
 
 pub SiteIndexes is store.Indexes<Int, Site> {
-  fn add_keys(edit self, _number: Int, site: Site) { @owner.add(site.berth.owner) }
+  fn add_keys(edit self, _number: Int, site: Site) {
+    @owner.add(site.berth.owner)
+    @tug.add(site.tug_at)
+  }
 }
 
+// A finished ship.
+pub data Exhibit {
+  title: Text,
+  owner: Text,
+  builders: List<Text>,
+  parts: Int,
+  tugs: Int,
+  finished: Moment,
+  picture: Text,
+}
+
+pub data ExhibitIndexes { owner: store.Index<Text>, finished: store.Index<Moment> }
+
+pub ExhibitIndexes is store.Indexes<Int, Exhibit> {
+  fn add_keys(edit self, _number: Int, exhibit: Exhibit) {
+    @owner.add(exhibit.owner)
+    @finished.add(exhibit.finished)
+  }
+}
+
+// A bottle keeps its number when it goes from `sites` to `shelf`. `films` has its latest raising.
 pub type State {
   pub players: store.Table<Text, Player> = store.Table(),
   pub bottles_begun: Int = 0,
   pub sites: store.Table<Int, Site, store.InMemory, SiteIndexes> = store.Table(),
+  pub shelf: store.Table<Int, Exhibit, store.InMemory, ExhibitIndexes> = store.Table(),
+  pub films: store.Table<Int, Film> = store.Table(),
   pub news: News = News(),
 }
 
@@ -28,7 +55,20 @@ pub State is store.Tables
 pub const database = saved_state.Database<State>.new()
 
 pub State is saved_state.Stored {
-  fn rules(_before: State, _after: State, edit _tx: saved_state.Tx) {}
+  // This runs after every change, and nothing is saved if a rule is broken.
+  fn rules(before: State, after: State, edit tx: saved_state.Tx) {
+    shelf_is_kept = after.shelf.all_old_rows(before.shelf, _ => false)
+    tx.guard_rule("a ship on the shelf is never changed or removed", shelf_is_kept)
+  }
 }
 
 pub fn State.whereabouts(self, player: Str) -> Int? { @players.get(player)?.at }
+
+pub fn State.current_site(self, player: Str) -> (Int, Site)? {
+  number = try @whereabouts(player)
+  (number, try @sites.get(number))
+}
+
+pub fn State.is_inside(self, player: Str) -> Bool {
+  @current_site(player) is some((_, site)) and site.berth.inside.has(player)
+}

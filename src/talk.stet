@@ -15,6 +15,8 @@ import ./state { database }
 import ./views
 
 const max_line_size = 512
+const frame_pause = 1s
+const never_woken = tasks.Notify.new()
 
 // The burst is large enough to paste the commands for a whole ship.
 const commands = rate.Rate { name: "commands", n: 5, burst: 250 }
@@ -34,12 +36,38 @@ pub fn handle_connection(edit connection: listener.Connection) {
   connection.idle_timeout = 1h
   var seen = database.state().news.latest()
   loop {
-    for notice in take_news(player, edit seen) { connection.send("* {notice.line}\n") }
+    for notice in take_news(player, edit seen) {
+      send_paced(edit connection, telling(player, notice))
+    }
 
     line = next_line(edit connection, seen) else continue
-    reply = respond(player, line) catch refusal { "! {refusal.reason}\n" }
-    connection.send(reply else return connection.send("Fair winds.\n"))
+    reply = respond(player, line) catch refusal { ["! {refusal.reason}\n"] }
+    pieces = reply else return connection.send("Fair winds.\n")
+    send_paced(edit connection, pieces)
   }
+}
+
+// The pauses let a raising play out. A player who types something skips them.
+fn send_paced(edit connection: listener.Connection, pieces: [Text]) {
+  for i, piece in pieces {
+    if i > 0 {
+      connection.mark_idle()
+      _ = connection.wait_for_input_or(never_woken, frame_pause, () => false)
+    }
+
+    connection.send(piece)
+  }
+}
+
+// Workers in the bottle are busy, so they only hear how a raising ended.
+fn telling(player: Str, notice: Notice) -> List<Text> {
+  headline = "* {notice.line}\n"
+  film = notice.film else return [headline]
+  if database.state().is_inside(player) {
+    return ["{headline}{film.verdict}You had to duck. To see it, type: replay\n"]
+  }
+
+  [headline] + film.frames + [film.verdict]
 }
 
 fn take_news(player: Str, edit seen: Int) -> List<Notice> {
@@ -65,11 +93,11 @@ fn next_line(edit connection: listener.Connection, seen: Int) -> Text? {
 }
 
 // Returns none if the player quits.
-fn respond(player: Str, line: Str) -> Text? {
+fn respond(player: Str, line: Str) -> List<Text>? {
   if not rate.spend(commands, player, 1) { fail Refusal("Steady on. Try that again in a moment.") }
   match command.parse(line) {
-    :ask(query) => views.answer(database.state(), player, query)
-    :act(action) => act(player, action)
+    :ask(query) => views.answer(database.state(), player, query, Clock.now())
+    :act(action) => [act(player, action)]
     :quit => none
   }
 }
@@ -78,7 +106,7 @@ fn respond(player: Str, line: Str) -> Text? {
 fn act(player: Str, action: command.Action) -> Text {
   database.change(
     rules.no_caller(),
-    (state, _) => actions.run(edit state, player, action),
+    (state, tx) => actions.run(edit state, player, action, tx.now),
   ) catch error.Error(failure) {
     Log.line("can't save an action: {failure}")
     if failure.had_no_effect() { fail Refusal("That couldn't be saved. Try again later.") }

@@ -1,33 +1,51 @@
 // What players are shown of the yard.
+import time
 import ./berth { Berth, Job }
 import ./command { Query }
 import ./picture
 import ./pose { Pose }
 import ./refusal { Refusal }
 import ./ship { Ship }
-import ./state { Site, State }
+import ./state { Exhibit, Site, State }
 import ./thread { Thread }
 
-const page_size = 20
+const yard_page_size = 20
+const shelf_page_size = 3
 
-pub fn answer(state: State, player: Str, query: Query) -> Text {
+// Returns the reply in pieces, which are sent with a pause between them.
+pub fn answer(state: State, player: Str, query: Query, now: Moment) -> List<Text> {
   match query {
-    :look => {
-      if state.whereabouts(player) is some(at) and bottle(state, at) is some(view) { return view }
-      fail Refusal("You aren't at a bottle. Begin one, or visit one in the yard.")
+    :look(number) => [bottle(state, number else here(state, player), now)]
+    :replay(number) => {
+      film = state.films.get(number else here(state, player))
+        else fail Refusal("The giant hasn't tugged at that bottle.")
+      film.frames + [film.verdict]
     }
-    :yard(page) => yard(state, player, page)
+    :yard(page) => [yard(state, player, page)]
+    :shelf(page) => [shelf(state, page)]
   }
 }
 
-pub fn bottle(state: State, number: Int) -> Text? {
-  site = try state.sites.get(number)
+fn here(state: State, player: Str) -> Int {
+  state.whereabouts(player)
+    else fail Refusal("You aren't at a bottle. Begin one, or visit one in the yard.")
+}
+
+pub fn bottle(state: State, number: Int, now: Moment) -> Text {
+  if state.shelf.get(number) is some(exhibit) { return on_display(number, exhibit) }
+  site = state.sites.get(number) else fail Refusal("There's no bottle {number}.")
   Berth { crew, inside, ship, .. } = site.berth
-  var view = "{listing(number, site)}{side_view(site.berth)}"
+  var view = listing(number, site) + side_view(site.berth)
   for name, _ in ship.parts { view.add(part_line(ship, name)) }
 
-  view
-    + "Crew: {crew.join(", ")}. Inside: {if inside.is_empty() { "nobody" } else { inside.join(", ") }}.\n"
+  workers = if inside.is_empty() { "nobody" } else { inside.join(", ") }
+  view + "Crew: {crew.join(", ")}. Inside: {workers}.\n" + countdown(site, now)
+}
+
+fn countdown(site: Site, now: Moment) -> Text {
+  due = site.tug_at else return ""
+  if due <= now { return "The giant is about to tug.\n" }
+  "The giant tugs in {(due - now).ms().ceil_div(1000).with_noun("second", "seconds")}.\n"
 }
 
 fn side_view(shown: Berth) -> Text {
@@ -64,20 +82,42 @@ fn yard(state: State, player: Str, page: Int) -> Text {
     view.add(listing(row.key(), row.value()))
   }
 
-  for number in on_page(state.sites.all().reversed().limit(page * page_size).keys(), page) {
+  newest = state.sites.all().reversed().limit(page * yard_page_size).keys()
+  for number in on_page(newest, page, yard_page_size) {
     site = state.sites.get(number) else panic("this number came from the table")
     if site.berth.owner != player { view.add(listing(number, site)) }
   }
 
-  view + more("yard", page, state.sites.size())
+  if newest.size < state.sites.size() { view.add("For older ones, type: yard {page + 1}\n") }
+  view
 }
 
-fn on_page(numbers: [Int], page: Int) -> List<Int> {
-  numbers[min((page - 1) * page_size, numbers.size)..]
+fn shelf(state: State, page: Int) -> Text {
+  var view = "The giant's shelf holds {state.shelf.size().with_noun("ship", "ships")}.\n"
+  newest = state.shelf.all_by(it => it.finished).reversed().limit(page * shelf_page_size).keys()
+  for number in on_page(newest, page, shelf_page_size) {
+    exhibit = state.shelf.get(number) else panic("this number came from the table")
+    view.add(on_display(number, exhibit))
+  }
+
+  if newest.size < state.shelf.size() { view.add("For older ones, type: shelf {page + 1}\n") }
+  view
 }
 
-fn more(verb: Str, page: Int, total: Int) -> Text {
-  if page * page_size < total { "For older ones, type: {verb} {page + 1}\n" } else { "" }
+// `newest` ends with the page.
+fn on_page(newest: [Int], page: Int, page_size: Int) -> [Int] {
+  newest[min((page - 1) * page_size, newest.size)..]
+}
+
+// A corked bottle on the shelf's board, with its plaque.
+fn on_display(number: Int, exhibit: Exhibit) -> Text {
+  day = time.format(exhibit.finished).first_bytes(10)
+  plaque = [
+    "No. {number}: \"{exhibit.title}\"",
+    "Built by {exhibit.builders.join(", ")}",
+    "{exhibit.parts} parts, raised at tug {exhibit.tugs}, {day}",
+  ]
+  exhibit.picture + "=".repeat(79) + "\n" + plaque.map(line => "    | {line}\n").join("")
 }
 
 // What a worker is seen to do.
@@ -104,13 +144,13 @@ pub fn deed(worker: Str, job: Job) -> Text {
 }
 
 // What a worker needs to see after a job.
-pub fn outcome(after: Berth, job: Job) -> Text {
+pub fn outcome(after: Site, job: Job, now: Moment) -> Text {
   match job {
     :make(_, made) => picture.draw_design(made)
-    :feed(_) | :withdraw(_) | :move(_, _) | :fasten(_, _) | :fasten_sail(_, _, _) =>
-      side_view(after)
-    :tie(_, _, _, _) => side_view(after)
-    :scrap(_) | :unfasten(_) | :untie(_) | :climb_in | :climb_out => ""
-    :fetch(_) | :invite(_) | :dismiss(_) => ""
+    :feed(_) | :withdraw(_) | :move(_, _) => side_view(after.berth)
+    :fasten(_, _) | :fasten_sail(_, _, _) => side_view(after.berth)
+    :tie(_, _, _, _) => side_view(after.berth) + countdown(after, now)
+    :climb_out | :fetch(_) => countdown(after, now)
+    :scrap(_) | :unfasten(_) | :untie(_) | :climb_in | :invite(_) | :dismiss(_) => ""
   }
 }

@@ -1,0 +1,71 @@
+// The giant's rounds. He tugs on every half minute, and shelves the ships that are finished.
+import ./berth { Berth }
+import ./film
+import ./news { Notice }
+import ./picture
+import ./state { Exhibit, Site, State }
+import ./tug
+
+pub const interval = 30s
+
+fn next_tug(now: Moment) -> Moment {
+  Moment.from_ms((now.ms().floor_div(interval.ms()) + 1) * interval.ms())
+}
+
+// Call this after each job. A raising depends only on the ship, so the giant passes over a bottle
+// until its ship changes or its last worker comes out.
+pub fn schedule(edit site: Site, before: Berth, now: Moment) {
+  has_emptied = site.berth.inside.is_empty() and not before.inside.is_empty()
+  if site.berth.ship.threads.is_empty() {
+    site.tug_at = none
+  } else if site.tug_at is none and (has_emptied or site.berth.ship != before.ship) {
+    site.tug_at = next_tug(now)
+  }
+}
+
+pub fn tug_bottle(edit state: State, number: Int, now: Moment) {
+  var site = state.sites.get(number) else panic("a bottle that's due is in the yard")
+  site.tug_at = none
+  site.tugs += 1
+
+  raising = tug.play(site.berth.ship)
+  hindrances = site.berth.hindrances(raising)
+  footage = film.shoot(raising, hindrances)
+  state.films.put(number, footage)
+  state.news.post(Notice {
+    audience: :at_bottle(number),
+    author: none,
+    line: "The floor shakes. The giant gathers the threads of bottle {number}, and tugs.",
+    film: Frozen.of(footage),
+  })
+
+  if hindrances.is_empty() {
+    shelve(edit state, number, site, raising, now)
+  } else {
+    state.sites.put(number, site)
+  }
+}
+
+fn shelve(edit state: State, number: Int, site: Site, raising: tug.Raising, now: Moment) {
+  // A ship is finished only when every part is connected to the hull and all the workers are out.
+  proved require every name, _ in site.berth.ship.parts { site.berth.ship.joints.all.has(name) }
+  proved require site.berth.inside.is_empty() and raising.snag is none
+
+  exhibit = Exhibit {
+    title: site.berth.title,
+    owner: site.berth.owner,
+    builders: site.berth.builders(),
+    parts: site.berth.ship.parts.size,
+    tugs: site.tugs,
+    finished: now,
+    picture: picture.draw(raising.end.pose, picture.Extras { is_corked: true }),
+  }
+
+  line =
+    "The giant shelves \"{exhibit.title}\", by {exhibit.builders.join(", ")}. Type: look {number}"
+  state.news.post(Notice { audience: :everyone, author: none, line })
+  state.sites.remove(number)
+  state.shelf.insert(number, exhibit)
+}
+
+expect next_tug(Moment.from_seconds(each(60, 61, 89))) == Moment.from_seconds(90)
