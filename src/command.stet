@@ -3,6 +3,7 @@ import ./berth { Job }
 import ./bottle { Bottle }
 import ./design
 import ./grid { Cell }
+import ./help { Topic }
 import ./refusal { Refusal }
 import ./thread
 import ./words { name }
@@ -10,7 +11,12 @@ import ./words { name }
 const max_title_chars = 40
 
 // With no number, a query is about the bottle that the player is at.
-pub type Query = look(number: Int?) | replay(number: Int?) | yard(page: Int) | shelf(page: Int)
+pub type Query =
+  | look(number: Int?)
+  | replay(number: Int?)
+  | yard(page: Int)
+  | shelf(page: Int)
+  | help(Topic)
 
 pub type Action =
   | begin(kind: Bottle, title: Text)
@@ -28,6 +34,8 @@ pub fn parse(line: Str) -> Command {
   arguments = lower.words().list()
   match (verb[..], arguments[..]) {
     ("quit", []) => :quit
+    ("help" | "?", []) => :ask(:help(:basics))
+    ("help", [topic]) => :ask(:help(parse_topic(topic)))
     ("look" | "l", []) => :ask(:look(none))
     ("look" | "l", [number]) => :ask(:look(ordinal(number, "A bottle's number")))
     ("replay", []) => :ask(:replay(none))
@@ -47,6 +55,12 @@ pub fn parse(line: Str) -> Command {
 fn first_word(text: Str) -> (Str, Str) {
   word = text.words().first() else ""
   (word, text.trim().trim_prefix(word).trim())
+}
+
+fn parse_topic(word: Str) -> Topic {
+  Topic.from_name(word)
+    else help.topic_of(word)
+    else fail Refusal("The topics are: {Topic.all.map(topic => topic.name).join(", ")}.")
 }
 
 fn parse_begin(text: Str) -> Action {
@@ -103,7 +117,11 @@ fn parse_tie(part: Str, options: [Str]) -> Job {
   :tie(part, knot, eye, slack)
 }
 
-fn misuse(_verb: Str) -> Refusal { Refusal("That isn't a command.") }
+fn misuse(verb: Str) -> Refusal {
+  forms = help.usage(verb)
+  if forms.is_empty() { return Refusal("That isn't a command. Type: help") }
+  Refusal("Write it as: {forms.join(", or: ")}")
+}
 
 fn cell(x: Str, y: Str) -> Cell {
   Cell(words.number(x, "X", 0, 99), words.number(y, "Y", 0, 99))

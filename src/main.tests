@@ -236,3 +236,11 @@ test "whatever fails, a worker who was told they're out gets their ship on the s
     }
   })
 }
+
+test "the handbook's example ends on the shelf" {
+  with_server(() => {
+    sign_up("ann")
+    _ = play("ann", send("ann", "help example").lines()[2..])
+    expect await_tug("ann").contains("The giant shelves \"Minnow\", by ann.")
+  })
+}

@@ -9,6 +9,7 @@ import server/rules
 import ./actions
 import ./command
 import ./gate
+import ./help
 import ./news { Notice }
 import ./refusal { Refusal }
 import ./state { database }
@@ -32,7 +33,7 @@ pub const options: listener.Options = listener.Options {
 
 pub fn handle_connection(edit connection: listener.Connection) {
   player = gate.admit(edit connection) else return
-  connection.send("Welcome to the yard, {player}.\n")
+  connection.send("Welcome to the yard, {player}.\n{help.first_steps}")
   connection.idle_timeout = 1h
   var seen = database.state().news.latest()
   loop {

@@ -2,6 +2,7 @@
 import time
 import ./berth { Berth, Job }
 import ./command { Query }
+import ./help
 import ./picture
 import ./pose { Pose }
 import ./refusal { Refusal }
@@ -21,6 +22,7 @@ pub fn answer(state: State, player: Str, query: Query, now: Moment) -> List<Text
         else fail Refusal("The giant hasn't tugged at that bottle.")
       film.frames + [film.verdict]
     }
+    :help(topic) => [help.page(topic)]
     :yard(page) => [yard(state, player, page)]
     :shelf(page) => [shelf(state, page)]
   }
