@@ -31,7 +31,7 @@ pub fn shoot(raising: Raising, hindrances: [Hindrance]) -> Film {
 }
 
 fn caption(scene: Scene, what: Str) -> Text {
-  "  {"{nearest(scene.drawn, span)}".pad_start(2)} spans drawn: {what}.\n"
+  "  {nearest(scene.drawn, span).with_noun("span", "spans")} drawn: {what}.\n"
 }
 
 fn tell(event: Event) -> Text {

@@ -187,7 +187,12 @@ pub fn Ship.fasten_sail(edit self, name: Str, mast_name: Str, height: Int?, by: 
   spare = mast.length - sail.widths.size
   bottom = height else max(spare, 1)
   if not 1 <= bottom <= spare + 1 { fail Refusal("{name} would run off the end of {mast_name}.") }
-  @move(name, grid.corner(@swing(mast_name).sail_body(sail, bottom)))
+  place = grid.corner(@swing(mast_name).sail_body(sail, bottom))
+  @move(name, place) catch refusal {
+    if sail.side != mast.folds { fail refusal }
+    fail Refusal("{refusal.reason} Try moving it to {place} before {mast_name} is laid over it.")
+  }
+
   @joints.join(name, mast_name, by)
 }
 

@@ -94,3 +94,17 @@ test "a part stays fastened while it has a thread's knot or eye" {
   ship.untie("jib")
   ship.unfasten(name)
 }
+
+test "a sail that can't be slid under its mast can be laid first, as the refusal says" {
+  var ship = bare_hull()
+  fit(edit ship, "main", design.parse_mast("9"), 16, 2)
+  bring_in(edit ship, "spanker", sail("right", "2 2 2 2 2 2 2"))
+  expect refusal_of(ship, s => s.fasten_sail("spanker", "main", none, "ann"))
+    .ends_with("Try moving it to 18 2 before main is laid over it.")
+
+  ship.unfasten("main")
+  ship.move("main", Cell(16, 4))
+  ship.move("spanker", Cell(18, 2))
+  ship.fasten("main", Cell(16, 2), "ann")
+  ship.fasten_sail("spanker", "main", none, "ann")
+}

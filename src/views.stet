@@ -45,6 +45,10 @@ pub fn bottle(state: State, number: Int, now: Moment) -> Text {
 }
 
 fn countdown(site: Site, now: Moment) -> Text {
+  if site.berth.ship.threads.is_empty() {
+    return "With no threads to tug, the giant will pass by.\n"
+  }
+
   due = site.tug_at else return ""
   if due <= now { return "The giant is about to tug.\n" }
   "The giant tugs in {(due - now).ms().ceil_div(1000).with_noun("second", "seconds")}.\n"
