@@ -58,6 +58,7 @@ fn abandon(edit state: State, player: Str, number: Int) -> Text {
   site.berth.check_owner(player)
   if site.berth.inside.first() is some(worker) { fail Refusal("{worker} is still inside.") }
   state.sites.remove(number)
+  state.films.remove(number)
   line = "The giant sighs, and rinses out bottle {number}."
   state.news.post(Notice { audience: :at_bottle(number), author: player, line })
   "{line}\n"

@@ -244,3 +244,16 @@ test "the handbook's example ends on the shelf" {
     expect await_tug("ann").contains("The giant shelves \"Minnow\", by ann.")
   })
 }
+
+test "an abandoned bottle leaves nothing behind, and makes room for another" {
+  with_server(() => {
+    sign_up("ann")
+    rig_sloop("ann")
+    _ = await_tug("ann")
+    _ = play("ann", ["untie jib", "out", "begin flask Two", "begin flask Three"])
+    expect send("ann", "begin flask Four").starts_with("! You have 3 bottles already.")
+
+    _ = play("ann", ["abandon 1", "begin flask Four"])
+    for line in ["look 1", "replay 1"] { expect send("ann", line).starts_with("! ") }
+  })
+}
