@@ -1,3 +1,5 @@
+import random
+import ./film
 import ./samples { hull, sail }
 
 fn hindrances_now(berth: Berth) -> List<Hindrance> { berth.hindrances(tug.play(berth.ship)) }
@@ -79,4 +81,66 @@ test "only the owner chooses the crew, and someone who's dismissed can do no mor
   berth.work("ann", :dismiss("bo"))
   expect berth.work("bo", :climb_in) fails Refusal { .. }
   expect berth.builders().has("bo")
+}
+
+// ## A crew that works at random
+
+fn random_design(edit rng: random.Rng, part: Str) -> Design {
+  side = if rng.below(3) == 0 { "left" } else { "right" }
+  match part[0] {
+    'h' => hull(["####", "##.# ####", "# # ###", "############"][rng.below(4)])
+    'm' => design.parse_mast("{1 + rng.below(12)}", side, "{rng.below(3)}")
+    else => sail(side, "{1 + rng.below(10)} ".repeat(1 + rng.below(4)))
+  }
+}
+
+// Jobs that take one part to a random stage. Many of them will be refused.
+fn random_jobs(edit rng: random.Rng) -> List<Job> {
+  part = ["h1", "h2", "h3", "m1", "m2", "s1", "s2"][rng.below(7)]
+  low = Cell(9 + rng.below(14), rng.below(3))
+  anywhere = Cell(rng.below(37), rng.below(21))
+  eye: Cell? = if rng.below(3) == 0 { low } else { none }
+  match rng.below(8) {
+    0 => [:untie(part), :unfasten(part), :move(part, anywhere)]
+    1 => [:untie(part), :unfasten(part), :withdraw(part), :scrap(part)]
+    2 => [:climb_out, :make(part, random_design(edit rng, part)), :feed(part), :climb_in]
+    else => [
+      :fasten(part, low),
+      :fasten_sail(part, "m{1 + rng.below(2)}", none),
+      :tie(part, none, eye, rng.below(12)),
+    ]
+  }
+}
+
+fn expect_sound(ship: Ship, bodies: Map<Text, List<Cell>>) {
+  cells = bodies.values().join([])
+  expect Set.of(cells).size == cells.size
+  expect cells.all(cell => cell.x >= 0 and not ship.layout.bottle.is_glass(cell))
+
+  // What the joints say is connected really does touch.
+  for name, joint in ship.joints.all {
+    holder = bodies.get(joint.to else continue) else []
+    expect (bodies.get(name) else []).any(cell => grid.is_near(cell, holder))
+  }
+}
+
+test "whatever a crew does, parts keep their shape, stay apart and hold together" (seed: u32) {
+  var rng = random.new(seed)
+  var berth = Berth("Muddle", Bottle.all[rng.below(3)], "ann")
+  for _ in 0..200 {
+    for job in random_jobs(edit rng) {
+      berth.work("ann", job) catch _ {}
+    }
+
+    expect_sound(berth.ship, berth.ship.layout.bodies)
+  }
+
+  for name, body in berth.ship.layout.bodies {
+    folded = ship.folded_body(berth.ship.design(name))
+    expect body == grid.shifted(folded, body[0].minus(folded[0]))
+  }
+
+  raising = tug.play(berth.ship)
+  expect_sound(berth.ship, raising.end.pose.layout.bodies)
+  expect not film.shoot(raising, berth.hindrances(raising)).frames.is_empty()
 }
