@@ -1,0 +1,83 @@
+#!/usr/bin/env python3
+"""Builds a ship with the most parts allowed on the real server, in front of a crowd, and checks
+that it's still on the shelf after a kill. The test runner sets PROGRAM and PORT."""
+import os
+import socket
+import subprocess
+
+PORT = int(os.environ["PORT"])
+CROWD = 50
+
+
+def start_server():
+    command = [os.environ["PROGRAM"], "--listen", f"127.0.0.1:{PORT}"]
+    server = subprocess.Popen(command, stdout=subprocess.PIPE)
+    assert server.stdout.readline().startswith(b"listening on")
+    return server
+
+
+class Player:
+    def __init__(self, verb, name):
+        self.name = name
+        self.socket = socket.create_connection(("127.0.0.1", PORT), timeout=60)
+        self.lines = self.socket.makefile()
+        self.send(f"{verb} {name} tar-and-twine")
+        self.read_until("Welcome")
+
+    def send(self, line):
+        self.socket.sendall(f"{line}\r\n".encode())
+
+    def read_until(self, start):
+        for line in self.lines:
+            if line.startswith(start):
+                return
+            assert not line.startswith(("!", "SNAG")), line
+        raise AssertionError(f"{self.name} was never told: {start}")
+
+    def work(self, *jobs):
+        for job in jobs:
+            self.send(job)
+            self.read_until(f"{self.name} ")
+
+    def fit(self, kind, part, design, place):
+        self.work(f"{kind} {part} {design}", f"feed {part}", "in", f"fasten {part} {place}", "out")
+
+
+def build_hedgehog(ann):
+    ann.send("begin demijohn Hedgehog")
+    ann.fit("hull", "keel", f"{'=' * 24} {'#' * 24}", "10 0")
+    for i in range(15):
+        ann.fit("hull", f"block{i}", "#", f"{34 + i % 2} {i // 2}")
+    for i in range(12):
+        ann.fit("mast", f"mast{i}", "1", f"{10 + 2 * i} 2")
+        ann.fit("sail", f"sail{i}", "left 1", f"on mast{i}")
+    ann.send("hull extra #")
+    ann.read_until("! A ship has at most 40 parts.")
+
+
+server = start_server()
+try:
+    ann = Player("signup", "ann")
+    build_hedgehog(ann)
+    crowd = [Player("signup", f"fan{i}") for i in range(CROWD)]
+    for fan in crowd:
+        fan.send("visit 1")
+        fan.read_until("Crew: ann.")
+
+    ann.work("in", *[f"tie mast{i} slack {2 * i}" for i in range(12)], "out")
+    for player in [ann] + crowd:
+        player.read_until('* The giant shelves "Hedgehog", by ann.')
+
+    server.kill()
+    server.wait()
+    server = start_server()
+    ann = Player("login", "ann")
+    ann.send("shelf")
+    ann.read_until("    | Built by ann")
+    ann.read_until("    | 40 parts")
+
+    server.terminate()
+    ann.read_until("! The yard is closing.")
+    assert server.wait(10) == 0
+finally:
+    server.kill()
