@@ -86,7 +86,8 @@ test "only the owner chooses the crew, and someone who's dismissed can do no mor
 // ## A crew that works at random
 
 fn random_design(edit rng: random.Rng, part: Str) -> Design {
-  side = if rng.below(3) == 0 { "left" } else { "right" }
+  // Masts that fold right and sails that open left are the likeliest to go up.
+  side = if (rng.below(4) == 0) == (part[0] == 'm') { "left" } else { "right" }
   match part[0] {
     'h' => hull(["####", "##.# ####", "# # ###", "############"][rng.below(4)])
     'm' => design.parse_mast("{1 + rng.below(12)}", side, "{rng.below(3)}")
@@ -95,17 +96,18 @@ fn random_design(edit rng: random.Rng, part: Str) -> Design {
 }
 
 // Jobs that take one part to a random stage. Many of them will be refused.
-fn random_jobs(edit rng: random.Rng) -> List<Job> {
+fn random_jobs(edit rng: random.Rng, ship: Ship) -> List<Job> {
   part = ["h1", "h2", "h3", "m1", "m2", "s1", "s2"][rng.below(7)]
-  low = Cell(9 + rng.below(14), rng.below(3))
+  built = ship.joints.all.keys().flat_map(name => copy ship.layout.body(name))
+  support = rng.choice(built) else Cell(9 + rng.below(14), -1)
   anywhere = Cell(rng.below(37), rng.below(21))
-  eye: Cell? = if rng.below(3) == 0 { low } else { none }
+  eye: Cell? = if rng.below(3) == 0 { support } else { none }
   match rng.below(8) {
     0 => [:untie(part), :unfasten(part), :move(part, anywhere)]
     1 => [:untie(part), :unfasten(part), :withdraw(part), :scrap(part)]
     2 => [:climb_out, :make(part, random_design(edit rng, part)), :feed(part), :climb_in]
     else => [
-      :fasten(part, low),
+      :fasten(part, support.plus(Cell(0, 1))),
       :fasten_sail(part, "m{1 + rng.below(2)}", none),
       :tie(part, none, eye, rng.below(12)),
     ]
@@ -127,20 +129,21 @@ fn expect_sound(ship: Ship, bodies: Map<Text, List<Cell>>) {
 test "whatever a crew does, parts keep their shape, stay apart and hold together" (seed: u32) {
   var rng = random.new(seed)
   var berth = Berth("Muddle", Bottle.all[rng.below(3)], "ann")
-  for _ in 0..200 {
-    for job in random_jobs(edit rng) {
+  for round in 1..=200 {
+    for job in random_jobs(edit rng, berth.ship) {
       berth.work("ann", job) catch _ {}
     }
 
     expect_sound(berth.ship, berth.ship.layout.bodies)
+    if round % 10 == 0 {
+      raising = tug.play(berth.ship)
+      expect_sound(berth.ship, raising.end.pose.layout.bodies)
+      expect not film.shoot(raising, berth.hindrances(raising)).frames.is_empty()
+    }
   }
 
   for name, body in berth.ship.layout.bodies {
     folded = ship.folded_body(berth.ship.design(name))
     expect body == grid.shifted(folded, body[0].minus(folded[0]))
   }
-
-  raising = tug.play(berth.ship)
-  expect_sound(berth.ship, raising.end.pose.layout.bodies)
-  expect not film.shoot(raising, berth.hindrances(raising)).frames.is_empty()
 }

@@ -140,10 +140,7 @@ fn needed(now: Pose, part: Str, tied: Thread) -> F64 {
   gap(knot, eye) + gap((3.0, 6.0), eye)
 }
 
-test "no thread stretches, and a part only moves when a thread on it is taut" (
-  plans: [MastPlan; 3],
-) {
-  ship = build(plans)
+fn expect_honest_threads(ship: Ship) {
   start = Pose(ship)
   var tug = Tug(ship)
   while not tug.fist.is_empty() {
@@ -168,4 +165,19 @@ test "no thread stretches, and a part only moves when a thread on it is taut" (
       expect body == before.layout.body(name) or pulled.has(ship.mast_of(name))
     }
   }
+}
+
+test "no thread stretches, and a part only moves when a thread on it is taut" (
+  plans: [MastPlan; 3],
+) {
+  expect_honest_threads(build(plans))
+}
+
+test "that holds too for threads that pull against each other, whatever their slack" {
+  var ship = sloop()
+  fit_sail(edit ship, "spanker", sail("right", "4 4"), "main")
+  tie(edit ship, "main")
+  tie(edit ship, "jib", slack: each(0, 3))
+  tie(edit ship, "spanker", slack: each(0..=thread.reach), eye: Cell(25, 1))
+  expect_honest_threads(ship)
 }
