@@ -14,3 +14,18 @@
 5. A finished ship stays on the shelf for good, with the names of those who built it.
 6. Nobody but its crew can change my ship.
 7. Work that the server has confirmed isn't lost in a crash.
+
+## Other rules that a player would notice
+The game's `help` pages give the rules of designing, fastening and rigging. Beyond those:
+- The giant passes over a bottle that has no threads. After a tug he also passes over it until its ship changes or its last worker comes out.
+- A part that's still on the bench counts as unconnected, so it has to be fitted or scrapped.
+- Nothing falls. A loose part hangs where it's left, and is in the way there. Parts are never turned as they're carried.
+- A feed is refused unless the whole part gets past the mouth by sliding straight in.
+- A part has one thread, and a thread has one eye at most.
+- A ship's builders are those who designed or fastened one of its parts, or tied one of its threads, even if they've been dismissed.
+- Workers inside a bottle only hear how its raising ended. Those outside see it played, and typing skips the pauses.
+- A ship has at most 40 parts and a crew of 20. An owner has at most 3 unfinished bottles, and can begin no more once 1,000 of theirs are shelved.
+- A hull section is at most 24 by 6, a mast 16 long on a post of 4, and a sail 10 by 16.
+- A player may send 5 commands a second, after a burst of 250, in lines of up to 512 bytes. An address may try 100 sign-ups an hour.
+- At the gate, a wrong password or an unknown command closes the connection. So do five silent minutes there, or a silent hour in the yard.
+- News isn't kept for players who are away, or who fall 1,000 notices behind.
