@@ -38,7 +38,7 @@ The giant draws all the threads in one fist, so the puzzle is in their slack: ma
 
 ## What's proved
 - No part is ever in the glass, shares a cell with another part or crosses one between cells.
-- What a thread needs inside the bottle, plus what the giant has drawn out, is never more than its length, and that length doesn't change during a tug.
+- What a thread needs inside the bottle, plus what the giant has drawn out, is never more than its length, and neither hauling it nor moving its knot changes that length.
 - Taking up slack moves nothing, and a thread only pulls when its slack is exactly zero.
 - A ship is shelved only if nothing snagged, nobody is inside and every part has a joint. Each joint leads to a part nearer the first hull section, and there's only one of those.
 - A job on a ship is refused, and changes nothing, unless its worker is in the crew.
@@ -48,7 +48,8 @@ The giant draws all the threads in one fist, so the puzzle is in their slack: ma
 - No change to the saved yard alters or removes a ship on the shelf.
 
 ## What's only tested
-- The geometry: which cells a swinging part fills, that joined parts touch, and how much thread a route needs. That last is compared with trigonometry on random ships.
+- The geometry: the slope of a bottle's shoulders, which cells a swinging part fills, and that joined parts touch.
+- How much thread a route needs, and that a pull moves only the mast and sails that its thread is on. Both are compared with trigonometry at every step of random raisings.
 - That a good ship does get finished, with the right builders' names.
 - Signing in, and that only its owner can abandon a ship or choose its crew.
 - That confirmed work survives crashes and disk faults, and that players can act at the same time.
