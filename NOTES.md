@@ -21,7 +21,7 @@ The game's `help` pages give the rules of designing, fastening and rigging. Beyo
 - A part that's still on the bench counts as unconnected, so it has to be fitted or scrapped.
 - Nothing falls. A loose part hangs where it's left, and is in the way there. Parts are never turned as they're carried.
 - A feed is refused unless the whole part gets past the mouth by sliding straight in.
-- A part has one thread, and a thread has one eye at most.
+- A part has one thread, and a thread has one eye at most. A sail's knot is at the outer end of the lowest of its widest rows.
 - A ship's builders are those who designed or fastened one of its parts, or tied one of its threads, even if they've been dismissed.
 - Workers inside a bottle only hear how its raising ended. Those outside see it played, and typing skips the pauses.
 - A ship has at most 40 parts and a crew of 20. An owner has at most 3 unfinished bottles, and can begin no more once 1,000 of theirs are shelved.

@@ -12,7 +12,13 @@ pub table Bottle | length: Int | height: Int | neck_bottom: Int | neck_top: Int 
 pub fn Bottle.neck_height(self) -> Int { @neck_top - @neck_bottom + 1 }
 
 // Every thread leaves by a ring at the inner end of the neck, which keeps it off the glass.
-pub fn Bottle.ring(self) -> Cell { Cell(neck_length - 1, (@neck_bottom + @neck_top) / 2) }
+pub fn Bottle.ring(self) -> Cell {
+  // The ring is in the neck, with a clear run from there to the mouth.
+  claim 0 <= result.x < neck_length
+  claim every x in 0..=result.x { not @is_glass(Cell(x, result.y)) }
+
+  Cell(neck_length - 1, (@neck_bottom + @neck_top) / 2)
+}
 
 // How many rows above or below the neck a row is.
 pub fn Bottle.rows_from_neck(self, y: grid.Coordinate) -> Int {

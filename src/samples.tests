@@ -1,4 +1,5 @@
 // Ships for the other modules' tests.
+import ./bottle { Bottle }
 import ./design { Design }
 import ./grid { Cell }
 import ./ship { Part, Ship }
@@ -18,18 +19,18 @@ pub fn fit(edit ship: Ship, name: Str, take made: Design, x: Int, y: Int) {
   ship.fasten(name, Cell(x, y), "ann")
 }
 
-pub fn fit_sail(edit ship: Ship, name: Str, take made: Design, mast: Str) {
+pub fn fit_sail(edit ship: Ship, name: Str, take made: Design, mast: Str, height: Int? = none) {
   bring_in(edit ship, name, made)
-  ship.fasten_sail(name, mast, none, "ann")
+  ship.fasten_sail(name, mast, height, "ann")
 }
 
 pub fn tie(edit ship: Ship, name: Str, slack: Int = 0, eye: Cell? = none, knot: Int? = none) {
   ship.tie(name, Thread { knot, eye, slack, by: "ann" })
 }
 
-// A flask with a hull, whose deck is row 1 from x = 8 to 25.
-pub fn bare_hull() -> Ship {
-  var ship = Ship(:flask)
+// A bottle with a hull, whose deck is row 1 from x = 8 to 25.
+pub fn bare_hull(kind: Bottle = :flask) -> Ship {
+  var ship = Ship(kind)
   fit(edit ship, "keel", hull(`\================/ .\##############/`), 8, 0)
   ship
 }

@@ -1,3 +1,4 @@
+import ./bottle { Bottle }
 import ./design { Mast, Sail, Side }
 import ./grid { Cell }
 import ./samples { bare_hull, bring_in, fit, fit_sail, hull, sail, sloop, tie }
@@ -84,30 +85,51 @@ test "a thread that's led astern holds its mast back, unless it has slack" {
 // ## The spec's rules, measured on the cells of random ships
 
 type Small = Int where 0 <= it <= 7
-data SailPlan { side: Side, width: Small, rows: Small, slack: Small, has_eye: Bool }
+
+data SailPlan {
+  side: Side,
+  widths: [Small; 4],
+  rows: Small,
+  height: Small?,
+  slack: Small,
+  has_eye: Bool,
+}
 
 data MastPlan {
   place: Small,
   length: Small,
   post: Small,
   folds: Side,
+  knot: Small?,
   slack: Small,
   sails: [SailPlan?; 2],
 }
 
+// The top of the castle, where an eye can lead a thread astern.
+const stern = Cell(25, 5)
+
+// The castle goes in as two layers, so that it fits every neck.
+fn hull_with_castle(kind: Bottle) -> Ship {
+  var ship = bare_hull(kind)
+  for y in [2, 4] { fit(edit ship, "castle{y}", hull("# #"), stern.x, y) }
+
+  ship
+}
+
 // A part that can't be fitted is left where it got to, as a player might leave it.
-fn build(plans: [MastPlan]) -> Ship {
-  var ship = bare_hull()
-  stern = Cell(25, 5)
-  fit(edit ship, "castle", hull("# # # #"), 25, 2)
+fn build(kind: Bottle, plans: [MastPlan]) -> Ship {
+  var ship = hull_with_castle(kind)
   for i, plan in plans {
-    mast = Mast { length: 3 + plan.length, folds: plan.folds, post: (1 + plan.post) % 4 }
+    post = (1 + plan.post) % kind.neck_height()
+    mast = Mast { length: 3 + plan.length, folds: plan.folds, post }
     fit(edit ship, "mast{i}", :mast(mast), 12 + plan.place, 2) catch _ { continue }
-    tie(edit ship, "mast{i}", plan.slack, if plan.folds is :left { stern } else { none })
+    knot = plan.knot.map(drop => mast.length - drop % mast.length)
+    tie(edit ship, "mast{i}", plan.slack, if plan.folds is :left { stern } else { none }, knot)
     for j, maybe in plan.sails {
       cut = maybe else continue
-      made = Sail { side: cut.side, widths: List.filled(1 + cut.rows / 2, 1 + cut.width) }
-      fit_sail(edit ship, "sail{i}{j}", :sail(made), "mast{i}") catch _ { continue }
+      made = Sail { side: cut.side, widths: cut.widths[..1 + cut.rows / 2].map(width => 1 + width) }
+      height = cut.height.map(up => 1 + up / 2)
+      fit_sail(edit ship, "sail{i}{j}", :sail(made), "mast{i}", height) catch _ { continue }
       tie(edit ship, "sail{i}{j}", 4 * cut.slack, if cut.has_eye { stern } else { none })
     }
   }
@@ -115,35 +137,66 @@ fn build(plans: [MastPlan]) -> Ship {
   ship
 }
 
+table ring_of(kind: Bottle) -> Cell {
+  :flask    => Cell(3, 6)
+  :magnum   => Cell(3, 7)
+  :demijohn => Cell(3, 9)
+}
+
 fn gap(a: (F64, F64), b: Cell) -> F64 {
   ((a.0 - F64(b.x)).powi(2) + (a.1 - F64(b.y)).powi(2)).sqrt()
 }
 
-// How many spans a thread needs from its knot to the ring, by trigonometry.
-fn needed(now: Pose, part: Str, tied: Thread) -> F64 {
+// Where a thread's knot is, by trigonometry. A sail is measured from its cells.
+fn knot_of(now: Pose, part: Str, tied: Thread) -> (F64, F64) {
   swing.Swing { mast, foot, notch } = now.swing(part)
   lift = F64(min(notch, 32)).atan2(F64(min(64 - notch, 32)))
   angle = if mast.folds is :right { lift } else { 180.0.to_radians() - lift }
-  var along = F64(mast.length), across = 0.0
+  var along = F64(tied.knot else mast.length), across = 0.0
   if now.ship.design(part) is :sail(cut) {
-    along = F64(now.ship.sail_height(part))
+    rows = now.ship.layout.body(part).map(cell => (cell.x - foot.x).abs()).sorted()
+    widest = cut.widths.find_where(width => cut.widths.all(other => other <= width))
+    along = F64(rows[widest else panic("one row is widest")])
     body = now.layout.body(part)
     width = if notch < 64 { 1 } else { grid.far_corner(body).x - grid.corner(body).x + 1 }
     across = F64(cut.side.sign * width)
   }
 
-  knot = (
+  (
     F64(foot.x) + along * angle.cos() + across * angle.sin(),
     F64(foot.y + mast.post) + along * angle.sin() - across * angle.cos(),
   )
-  eye = tied.eye else return gap(knot, Cell(3, 6))
-  gap(knot, eye) + gap((3.0, 6.0), eye)
+}
+
+// How many spans a thread needs from its knot to the ring.
+fn needed(now: Pose, part: Str, tied: Thread) -> F64 {
+  knot = knot_of(now, part, tied)
+  ring = ring_of(now.layout.bottle)
+  eye = tied.eye else return gap(knot, ring)
+  gap(knot, eye) + gap((F64(ring.x), F64(ring.y)), eye)
+}
+
+// A knot on a flat or upright mast is exactly on a cell. Between those, cells are rounded, and a
+// furled sail is drawn a row over its mast where it's really up to 1.4 rows over.
+fn knot_tolerance(now: Pose, part: Str) -> F64 {
+  if now.swing(part).notch is 0 | 64 { 0.001 } else { 1.5 }
+}
+
+// Each knot is on its part, and each thread's account has what that knot needs.
+fn expect_true_accounts(tug: Tug) {
+  now = tug.scene.pose
+  for held in tug.fist {
+    knot = knot_of(now, held.part, held.tied)
+    expect now.layout.body(held.part).any(cell => gap(knot, cell) < knot_tolerance(now, held.part))
+    expect (F64(held.line.inside) / F64(span) - needed(now, held.part, held.tied)).abs() < 0.001
+  }
 }
 
 fn expect_honest_threads(ship: Ship) {
   start = Pose(ship)
   var tug = Tug(ship)
   while not tug.fist.is_empty() {
+    expect_true_accounts(tug)
     before = copy tug.scene.pose
     threads = copy tug.fist
     tug.step() catch _ {
@@ -168,9 +221,23 @@ fn expect_honest_threads(ship: Ship) {
 }
 
 test "no thread stretches, and a part only moves when a thread on it is taut" (
+  kind: Bottle,
   plans: [MastPlan; 3],
 ) {
-  expect_honest_threads(build(plans))
+  expect_honest_threads(build(kind, plans))
+}
+
+test "in every bottle a ship goes up on honest threads, wherever its knots are" {
+  var ship = hull_with_castle(each(Bottle.all))
+  fit(edit ship, "main", design.parse_mast("8"), 16, 2)
+  widths = each("1 2 4", "1 4 2", "4 2 1", "4 1 4")
+  fit_sail(edit ship, "jib", sail("left", widths), "main", each(none, 3))
+  tie(edit ship, "main", knot: each(none, 1, 5))
+  tie(edit ship, "jib", slack: 9)
+  expect_honest_threads(ship)
+
+  raising = play(ship)
+  expect raising.snag is none and raising.end.pose.next_to_move("jib") is none
 }
 
 test "that holds too for threads that pull against each other, whatever their slack" {
