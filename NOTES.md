@@ -20,6 +20,7 @@ The game's `help` pages give the rules of designing, fastening and rigging. Beyo
 - The giant passes over a bottle that has no threads. After a tug he also passes over it until its ship changes or its last worker comes out.
 - A part that's still on the bench counts as unconnected, so it has to be fitted or scrapped.
 - Nothing falls. A loose part hangs where it's left, and is in the way there. Parts are never turned as they're carried.
+- A part is carried or withdrawn by any clear way, even one that goes out of the mouth and back in by another row.
 - A feed is refused unless the whole part gets past the mouth by sliding straight in.
 - A part has one thread, and a thread has one eye at most. A sail's knot is at the outer end of the lowest of its widest rows.
 - A ship's builders are those who designed or fastened one of its parts, or tied one of its threads, even if they've been dismissed.

@@ -1,5 +1,6 @@
 // Gets folded parts in, around and out of a bottle. This only finds the way, and the layout checks
 // every step of it.
+import ./bottle { Bottle }
 import ./grid { Cell }
 import ./layout { Collision, Layout }
 
@@ -48,8 +49,7 @@ fn route(within: Layout, name: Str, goal: Cell) -> List<Cell> fails Collision {
   body = within.body(name)
   if within.collision(name, grid.shifted(body, goal)) is some(collision) { fail collision }
 
-  // The open air has no end, so the search only leaves the bottle to reach its goal.
-  leftmost = -grid.far_corner(body).x
+  far = grid.far_corner(body)
   start = Cell(0, 0)
   var previous = Map.of_pairs([(start, start)]), blocked = Map<Cell, Collision>()
   var frontier = Deque<Cell>()
@@ -58,7 +58,7 @@ fn route(within: Layout, name: Str, goal: Cell) -> List<Cell> fails Collision {
     if offset == goal { return retrace(previous, goal) }
     for step in grid.steps {
       next = offset.plus(step)
-      if previous.has(next) or blocked.has(next) or (next.x < leftmost and next != goal) {
+      if previous.has(next) or blocked.has(next) or is_astray(within.bottle, far.plus(next)) {
         continue
       }
 
@@ -75,6 +75,12 @@ fn route(within: Layout, name: Str, goal: Cell) -> List<Cell> fails Collision {
   closest = entries.min_by(entry => (entry.key.x - goal.x).abs() + (entry.key.y - goal.y).abs())
     else panic("a search that ended was turned back by something")
   fail closest.value
+}
+
+// The open air has no end, so a search keeps to the strip that's just outside the mouth. That's
+// enough for a part to leave by one row of the neck and come back by another.
+fn is_astray(kind: Bottle, far_corner: Cell) -> Bool {
+  far_corner.x < -1 or (far_corner.x == -1 and not 0 <= far_corner.y < kind.height)
 }
 
 fn retrace(previous: Map<Cell, Cell>, goal: Cell) -> List<Cell> {

@@ -1,4 +1,6 @@
-import ./bottle { Bottle }
+import random
+import ./samples { hull }
+import ./ship
 
 fn box(width: Int, height: Int) -> List<Cell> {
   List.filled_by(width * height, i => Cell(i % width, i / width))
@@ -31,4 +33,85 @@ test "a part can't get out past one that plugs the neck" {
   plugged = move(feed(feed(Layout(:flask), "a", box(2, 2)), "plug", box(3, 3)), "plug", Cell(0, 5))
   expect withdraw(plugged, "a") fails Collision { obstacle: :part("plug"), .. }
   expect withdraw(withdraw(plugged, "plug"), "a").bodies.is_empty()
+}
+
+test "a part leaves by any row of the neck that's clear" {
+  both = feed(feed(Layout(:flask), "a", box(2, 1)), "wedge", box(1, 1))
+  expect withdraw(move(both, "wedge", Cell(0, 8)), "a").bodies.keys() == ["wedge"]
+}
+
+test "a part can go out of the mouth, and back in by another row" {
+  // The shelf splits the neck into two lanes, and the plug shuts the lower one's inner end.
+  var split = Layout(:flask)
+  places = [("a", 1, Cell(1, 5)), ("plug", 1, Cell(3, 5)), ("shelf", 4, Cell(0, 6))]
+  for (name, width, corner) in places {
+    split = move(feed(split, name, box(width, 1)), name, corner)
+  }
+
+  expect move(split, "a", Cell(20, 0)).body("a") == [Cell(20, 0)]
+}
+
+// ## Against a plain search
+
+// Every corner that a part can be carried to, out to well beyond the mouth.
+fn reachable(within: Layout, name: Str) -> Set<Cell> {
+  start = grid.corner(within.body(name))
+  shape = within.body(name).map(cell => cell.minus(start))
+  var found = Set.of([start]), unvisited: List<Cell> = [start]
+  while unvisited.pop() is some(at) {
+    for (x, y) in [(at.x - 1, at.y), (at.x + 1, at.y), (at.x, at.y - 1), (at.x, at.y + 1)] {
+      next = Cell(x, y)
+      if x < -9 or not -4 <= y <= 24 or found.has(next) { continue }
+      if within.collision(name, grid.shifted(shape, next)) is none {
+        found.add(next)
+        unvisited.push(next)
+      }
+    }
+  }
+
+  found
+}
+
+// Usually in or near the neck, where parts get in each other's way.
+fn random_place(edit rng: random.Rng, kind: Bottle) -> Cell {
+  if rng.below(4) == 0 { return Cell(rng.below(kind.length), rng.below(kind.height)) }
+  Cell(rng.below(7), kind.neck_bottom + rng.below(kind.neck_height()))
+}
+
+fn random_clutter(edit rng: random.Rng, kind: Bottle) -> Layout {
+  drawings = ["#", "#", "##", "####", "# #", "#. ##", "## .#", "#.# ###", "# # #"]
+  var clutter = Layout(kind)
+  for i in 0..6 {
+    shape = ship.folded_body(hull(drawings[rng.below(drawings.size)]))
+    clutter = feed(clutter, "part{i}", shape) catch _ { continue }
+    clutter = move(clutter, "part{i}", random_place(edit rng, kind)) catch _ { continue }
+  }
+
+  clutter
+}
+
+test "a part is moved or withdrawn exactly when a plain search finds a way" (
+  kind: Bottle,
+  seed: u32,
+) {
+  var rng = random.new(seed)
+  clutter = random_clutter(edit rng, kind)
+  for name, body in clutter.bodies {
+    corners = reachable(clutter, name)
+    if corners.has(Cell(-9, 0)) {
+      expect withdraw(clutter, name).bodies.keys() == clutter.bodies.keys().filter(it => it != name)
+    } else {
+      expect withdraw(clutter, name) fails Collision { .. }
+    }
+
+    for _ in 0..4 {
+      goal = random_place(edit rng, kind)
+      if corners.has(goal) {
+        offset = goal.minus(grid.corner(body))
+        expect move(clutter, name, goal).body(name) == grid.shifted(body, offset)
+      } else {
+        expect move(clutter, name, goal) fails Collision { .. }
+      }
+    }
+  }
 }
