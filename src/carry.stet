@@ -7,12 +7,25 @@ import ./layout { Collision, Layout }
 // Slides a part in under the roof of the neck, as far as it will go. It fails unless all of the
 // part gets past the mouth.
 pub fn feed(before: Layout, name: Str, body: [Cell]) -> Layout fails Collision {
+  claim if succeeds {
+    result.differs_only_in(before, name)
+      and result.bodies.get(name) is some(fed)
+      and fed.size > 0
+      and grid.is_shifted(body, fed, fed[0].x - body[0].x, fed[0].y - body[0].y)
+      and every cell in fed { cell.x >= 0 }
+  }
+
   var after = copy before
   start = Cell(-1, before.bottle.neck_top).minus(grid.far_corner(body))
 
   // allow(slow-guard): every step is meant to be checked.
   after.add(name, grid.shifted(body, start))
   loop {
+    invariant after.differs_only_in(before, name)
+    invariant after.bodies.get(name) is some(fed)
+      and fed.size > 0
+      and grid.is_shifted(body, fed, fed[0].x - body[0].x, fed[0].y - body[0].y)
+
     // allow(slow-guard): every step is meant to be checked.
     after.nudge(name, grid.shifted(after.body(name), Cell(1, 0))) catch collision {
       if grid.corner(after.body(name)).x < 0 { fail collision }
@@ -23,9 +36,22 @@ pub fn feed(before: Layout, name: Str, body: [Cell]) -> Layout fails Collision {
 
 // Carries a part, without turning it, until its lower left corner is at `corner`.
 pub fn move(before: Layout, name: Str, corner: Cell) -> Layout fails Collision {
+  spec from = grid.corner(before.body(name))
+  claim if succeeds {
+    result.differs_only_in(before, name)
+      and result.bodies.get(name) is some(moved)
+      and grid.is_shifted(before.body(name), moved, corner.x - from.x, corner.y - from.y)
+  }
+
   var after = copy before
   body = before.body(name)
-  for offset in route(before, name, corner.minus(grid.corner(body))) {
+  way = route(before, name, corner.minus(grid.corner(body)))
+  for done, offset in way {
+    spec last = if done == 0 { Cell(0, 0) } else { way[done - 1] }
+
+    invariant after.differs_only_in(before, name)
+    invariant after.bodies.get(name) is some(moved) and grid.is_shifted(body, moved, last.x, last.y)
+
     // allow(slow-guard): every step is meant to be checked.
     after.nudge(name, grid.shifted(body, offset))
   }
@@ -35,6 +61,10 @@ pub fn move(before: Layout, name: Str, corner: Cell) -> Layout fails Collision {
 
 // Takes a part back out through the neck.
 pub fn withdraw(before: Layout, name: Str) -> Layout fails Collision {
+  claim if succeeds {
+    result.differs_only_in(before, name) and not result.bodies.has(name)
+  }
+
   size = grid.far_corner(before.body(name)).minus(grid.corner(before.body(name)))
   var after = move(before, name, Cell(-1, before.bottle.neck_top).minus(size))
 
@@ -46,6 +76,8 @@ pub fn withdraw(before: Layout, name: Str) -> Layout fails Collision {
 // The offsets along a shortest way to `goal`. If there's none, it fails with the obstacle that
 // turned the search back closest to the goal.
 fn route(within: Layout, name: Str, goal: Cell) -> List<Cell> fails Collision {
+  claim if succeeds { (result.last() else Cell(0, 0)) == goal }
+
   body = within.body(name)
   if within.collision(name, grid.shifted(body, goal)) is some(collision) { fail collision }
 
@@ -84,8 +116,12 @@ fn is_astray(kind: Bottle, far_corner: Cell) -> Bool {
 }
 
 fn retrace(previous: Map<Cell, Cell>, goal: Cell) -> List<Cell> {
+  claim (result.last() else Cell(0, 0)) == goal
+
   var backward = List<Cell>(), offset = goal
   while offset != Cell(0, 0) {
+    invariant (backward.first() else offset) == goal
+
     backward.push(offset)
     offset = previous.get(offset) else panic("the search reached this offset")
   }

@@ -22,10 +22,25 @@ pub fn Cell.minus(self, offset: Cell) -> Cell { Cell(@x - offset.x, @y - offset.
 // The four steps by which a part can be carried.
 pub const steps = [Cell(0, -1), Cell(1, 0), Cell(-1, 0), Cell(0, 1)]
 
-pub fn shifted(cells: [Cell], offset: Cell) -> List<Cell> { cells.map(cell => cell.plus(offset)) }
+// Whether `after` is `before`, carried `x` cells right and `y` cells up.
+pub spec fn is_shifted(before: [Cell], after: [Cell], x: Int, y: Int) -> Bool {
+  after.size == before.size and every i in 0..after.size {
+    after[i].x == before[i].x + x and after[i].y == before[i].y + y
+  }
+}
+
+pub fn shifted(cells: [Cell], offset: Cell) -> List<Cell> {
+  claim is_shifted(cells, result, offset.x, offset.y)
+
+  cells.map(cell => cell.plus(offset))
+}
 
 // The lower left corner of the box around some cells, which is where players say that a part is.
 pub fn corner(cells: [Cell]) -> Cell {
+  claim every cell in cells { result.x <= cell.x and result.y <= cell.y }
+  claim any cell in cells { cell.x == result.x }
+  claim any cell in cells { cell.y == result.y }
+
   var lowest = cells[0]
   for cell in cells { lowest = Cell(min(lowest.x, cell.x), min(lowest.y, cell.y)) }
 
@@ -59,8 +74,17 @@ pub fn is_one_piece(cells: [Cell]) -> Bool {
   unreached.is_empty()
 }
 
+// Whether each cell of `one` is in or beside a cell of `other`, sideways or diagonally.
+pub spec fn keeps_near(one: [Cell], other: [Cell]) -> Bool {
+  every a in one {
+    any b in other { -1 <= a.x - b.x <= 1 and -1 <= a.y - b.y <= 1 }
+  }
+}
+
 // Whether no bit of a body has gone further than the next cell, sideways or diagonally.
 pub fn is_small_move(before: [Cell], after: [Cell]) -> Bool {
+  claim result == (keeps_near(before, after) and keeps_near(after, before))
+
   before.all(cell => is_near(cell, after)) and after.all(cell => is_near(cell, before))
 }
 

@@ -29,6 +29,27 @@ pub type Layout { pub readonly bottle: Bottle, pub readonly bodies: Map<Text, Li
       if name != other_name { not meet(body, other) }
     }
   }
+  // Nothing jumps. A part comes and goes in the open air, and otherwise moves by a cell at most.
+  claim every method {
+    @bottle == old @bottle and follows(self, old self) and follows(old self, self)
+  }
+
+// Whether each part of `one` is within a cell of where it is in `other`, or else in the open air.
+spec fn follows(one: Layout, other: Layout) -> Bool {
+  every name, body in one.bodies {
+    if other.bodies.get(name) is some(there) {
+      grid.keeps_near(body, there)
+    } else {
+      every cell in body { cell.x < 0 }
+    }
+  }
+}
+
+// Whether this is the layout `was`, but for the named part.
+pub spec fn Layout.differs_only_in(self, was: Layout, name: Str) -> Bool {
+  @bottle == was.bottle
+    and every other: Text { other == name or @bodies.get(other) == was.bodies.get(other) }
+}
 
 pub Layout is store.Row
 
@@ -103,6 +124,7 @@ pub fn Layout.add(edit self, name: Str, take body: List<Cell>) {
 pub fn Layout.nudge(edit self, name: Str, take body: List<Cell>) {
   require grid.is_small_move(@body(name), body)
   claim succeeds == (old self).has_room(name, body)
+  claim @differs_only_in(old self, name)
   claim if succeeds { @bodies.get(name) == body } else { identical(self, old self) }
 
   if @collision(name, body) is some(collision) { fail collision }
