@@ -21,6 +21,24 @@ pub type Ship {
   pub readonly joints: Joints = Joints(),
   pub readonly threads: Map<Text, Thread> = Map(),  // by the part that each is tied to
 }
+  // Whatever is in the layout is one of the ship's parts, and is all the way past the mouth.
+  claim every name, body in @layout.bodies {
+    @parts.has(name) and every cell in body { cell.x >= 0 }
+  }
+  // A part with a joint is in the bottle.
+  claim every name, _ in @joints.all { @layout.bodies.has(name) }
+  // A thread is tied to a fastened mast or sail.
+  claim every name, _ in @threads {
+    @joints.has(name) and @parts.get(name) is some(part) and part.design is not :hull(_)
+  }
+  // A part stays as it was fastened, and where, until it's unfastened.
+  claim every method {
+    @layout.bottle == old @layout.bottle and every name, joint in old @joints.all {
+      @layout.bodies.get(name) == (old @layout).bodies.get(name)
+        and @parts.get(name) == (old @parts).get(name)
+        and (@joints.all.get(name) else joint) == joint
+    }
+  }
 
 pub Ship is store.Row
 
