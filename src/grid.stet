@@ -58,7 +58,15 @@ pub fn far_corner(cells: [Cell]) -> Cell {
 }
 
 // Whether two bodies lie edge to edge anywhere.
+pub spec fn share_an_edge(one: [Cell], other: [Cell]) -> Bool {
+  any a in one {
+    any b in other { (a.x - b.x).abs() + (a.y - b.y).abs() == 1 }
+  }
+}
+
 pub fn touch(one: [Cell], other: [Cell]) -> Bool {
+  claim result == share_an_edge(one, other)
+
   one.any(cell => steps.any(step => other.has(cell.plus(step))))
 }
 

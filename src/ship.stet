@@ -2,7 +2,7 @@
 import server/store
 import ./bottle { Bottle }
 import ./carry
-import ./design { Design }
+import ./design { Design, Mast, Sail }
 import ./grid { Cell }
 import ./joints { Joints }
 import ./layout { Collision, Layout }
@@ -21,12 +21,25 @@ pub type Ship {
   pub readonly joints: Joints = Joints(),
   pub readonly threads: Map<Text, Thread> = Map(),  // by the part that each is tied to
 }
-  // Whatever is in the layout is one of the ship's parts, and is all the way past the mouth.
+  // Whatever is in the layout is one of the ship's parts, as designed and past the mouth.
   claim every name, body in @layout.bodies {
-    @parts.has(name) and every cell in body { cell.x >= 0 }
+    @parts.get(name) is some(part)
+      and has_shape(part.design, body)
+      and every cell in body { cell.x >= 0 }
   }
-  // A part with a joint is in the bottle.
-  claim every name, _ in @joints.all { @layout.bodies.has(name) }
+  // A part with a joint is in the bottle, and touches what holds it. The keel is in the putty.
+  claim every name, joint in @joints.all {
+    @parts.get(name) is some(part)
+      and @layout.bodies.get(name) is some(body)
+      and if joint.to is some(to) {
+        @parts.get(to) is some(holder)
+          and can_hold(holder.design, part.design)
+          and @layout.bodies.get(to) is some(other)
+          and grid.share_an_edge(body, other)
+      } else {
+        part.design is :hull(_) and any cell in body { cell.y == 0 }
+      }
+  }
   // A thread is tied to a fastened mast or sail.
   claim every name, _ in @threads {
     @joints.has(name) and @parts.get(name) is some(part) and part.design is not :hull(_)
@@ -41,6 +54,23 @@ pub type Ship {
   }
 
 pub Ship is store.Row
+
+// Whether these cells are a folded part of this design, wherever it is.
+spec fn has_shape(made: Design, body: [Cell]) -> Bool {
+  body.size > 0 and match made {
+    :hull(hull) => body.size == hull.blocks.size and every i in 0..body.size {
+      body[i].x - body[0].x == hull.blocks[i].at.x - hull.blocks[0].at.x
+        and body[i].y - body[0].y == hull.blocks[i].at.y - hull.blocks[0].at.y
+    }
+    :mast(mast) => swing.lies_flat(mast, body)
+    :sail(sail) => body.size == sail.widths.size
+      and every i in 0..body.size { body[i].x == body[0].x + i and body[i].y == body[0].y }
+  }
+}
+
+spec fn can_hold(holder: Design, held: Design) -> Bool {
+  if held is :sail(_) { holder is :mast(_) } else { holder is :hull(_) }
+}
 
 pub type Stage = bench | loose | fastened
 
@@ -79,6 +109,10 @@ pub fn Ship.sail_height(self, name: Str) -> Int {
 
 // The fastened hull section that fills a cell.
 fn Ship.hull_at(self, cell: Cell) -> Text? {
+  claim if result is some(name) {
+    @joints.has(name) and @design(name) is :hull(_) and @layout.body(name).has(cell)
+  }
+
   for name, _ in @joints.all {
     if @design(name) is :hull(_) and @layout.body(name).has(cell) { return name }
   }
@@ -120,6 +154,8 @@ pub fn Ship.scrap(edit self, name: Str) {
 }
 
 pub fn folded_body(folded: Design) -> List<Cell> {
+  claim result.is_empty() or has_shape(folded, result)
+
   match folded {
     :hull(hull) => hull.blocks.map(block => block.at)
     :mast(mast) => Swing { mast, foot: Cell(0, 0) }.mast_body()
@@ -145,6 +181,15 @@ pub fn Ship.withdraw(edit self, name: Str) {
 // ## In the bottle
 
 pub fn Ship.move(edit self, name: Str, to: Cell) {
+  // The part ends up where it was sent, and nothing else moves.
+  spec from = (old self).position(name)
+  claim if succeeds {
+    @layout.bodies.get(name) is some(moved)
+      and grid.is_shifted((old @layout).body(name), moved, to.x - from.x, to.y - from.y)
+  }
+
+  claim @layout.differs_only_in(old @layout, name)
+
   @check_stage(name, :loose)
   corner = grid.corner(@layout.body(name)).plus(to.minus(@position(name)))
   if corner.x < 0 { fail Refusal("{name} would stick out of the mouth.") }
@@ -161,6 +206,18 @@ pub fn Ship.fasten(edit self, name: Str, at: Cell, by: Str) {
 
 // The hull section that would hold a part at this place, or none if the part would be the keel.
 fn Ship.holder(self, name: Str, at: Cell) -> Text? {
+  claim if succeeds { @design(name) is not :sail(_) }
+  claim if succeeds and result is none { @design(name) is :hull(_) and at.y == 0 }
+  claim if succeeds and result is some(to) {
+    from = @position(name)
+    @design(to) is :hull(_) and @joints.has(to) and any a in @layout.body(name) {
+      any b in @layout.body(to) {
+        (a.x + at.x - from.x - b.x).abs() + (a.y + at.y - from.y - b.y).abs() == 1
+      }
+    }
+  }
+
+  offset = at.minus(@position(name))
   match @design(name) {
     :hull(_) if @joints.all.is_empty() => {
       if at.y != 0 {
@@ -170,7 +227,7 @@ fn Ship.holder(self, name: Str, at: Cell) -> Text? {
       none
     }
     :hull(_) => {
-      body = grid.shifted(@layout.body(name), at.minus(@position(name)))
+      body = grid.shifted(@layout.body(name), offset)
       for other, _ in @joints.all {
         if @design(other) is :hull(_) and grid.touch(body, @layout.body(other)) { return other }
       }
@@ -205,13 +262,32 @@ pub fn Ship.fasten_sail(edit self, name: Str, mast_name: Str, height: Int?, by: 
   spare = mast.length - sail.widths.size
   bottom = height else max(spare, 1)
   if not 1 <= bottom <= spare + 1 { fail Refusal("{name} would run off the end of {mast_name}.") }
-  place = grid.corner(@swing(mast_name).sail_body(sail, bottom))
+  place = sail_place(mast, @layout.body(mast_name), sail, bottom)
   @move(name, place) catch refusal {
     if sail.side != mast.folds { fail refusal }
     fail Refusal("{refusal.reason} Try moving it to {place} before {mast_name} is laid over it.")
   }
 
+  prove @layout.body(name)[0] == place
+  prove grid.share_an_edge(@layout.body(name), @layout.body(mast_name))
   @joints.join(name, mast_name, by)
+}
+
+// Where the left end of a furled sail goes, if its bottom row is `height` up a flat mast.
+fn sail_place(mast: Mast, mast_body: [Cell], sail: Sail, height: Int) -> Cell {
+  proved require swing.lies_flat(mast, mast_body)
+  proved require 1 <= height <= mast.length + 1 - sail.widths.size
+
+  // That's just over a cell of the mast, or just under one.
+  claim any cell in mast_body { cell.x == result.x and (cell.y - result.y).abs() == 1 }
+
+  furled = Swing { mast, foot: mast_body[0] }.sail_body(sail, height)
+  place = grid.corner(furled)
+  spec leftmost = if mast.folds is :right { 0 } else { furled.size - 1 }
+  prove place == furled[leftmost]
+  spec beside = mast_body[mast.post + height + leftmost]
+  prove beside.x == place.x and (beside.y - place.y).abs() == 1
+  place
 }
 
 pub fn Ship.unfasten(edit self, name: Str) {

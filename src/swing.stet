@@ -35,6 +35,8 @@ fn Swing.rise(self) -> Int { min(@notch, halfway) }
 
 // The point that's `along` spans up the mast, and `across` spans toward what will be its right.
 pub fn Swing.point(self, along: Int, across: Int = 0) -> Point {
+  claim if @notch == 0 { result.x == (@foot.x + @mast.folds.sign * along) * span }
+
   sign = @mast.folds.sign
   slant = center(Cell(@run(), @rise())).distance(center(Cell(0, 0)))
   hinge = center(@hinge())
@@ -59,14 +61,29 @@ fn Swing.index_of(self, point: Point) -> Int {
 
 // The mast's cell at an index, or the one that's `across` cells toward what will be its right.
 fn Swing.cell(self, index: Int, across: Int = 0) -> Cell {
+  claim if @notch == 0 {
+    result.x == @foot.x + @mast.folds.sign * index
+      and result.y == @foot.y + @mast.post - @mast.folds.sign * across
+  }
+
   sign = @mast.folds.sign
   on_mast = Cell(sign * nearest(index * @run(), halfway), nearest(index * @rise(), halfway))
   aside = if @notch <= halfway { Cell(0, -sign * across) } else { Cell(across, 0) }
   @hinge().plus(on_mast).plus(aside)
 }
 
+// Whether these are the cells of a mast that lies flat, from its foot to its tip.
+pub spec fn lies_flat(mast: Mast, body: [Cell]) -> Bool {
+  body.size == mast.post + 1 + mast.length and every i in 0..body.size {
+    body[i].x == body[0].x + mast.folds.sign * max(i - mast.post, 0)
+      and body[i].y == body[0].y + min(i, mast.post)
+  }
+}
+
 // The mast's cells in order: its post from the foot up, its hinge, and then out to its tip.
 pub fn Swing.mast_body(self) -> List<Cell> {
+  claim if @notch == 0 { lies_flat(@mast, result) and result[0] == @foot }
+
   post = List.filled_by(@mast.post, height => @foot.plus(Cell(0, height)))
   post + List.filled_by(@index_of(@point(@mast.length)) + 1, index => @cell(index))
 }
@@ -75,6 +92,14 @@ pub fn Swing.mast_body(self) -> List<Cell> {
 // `spread`. That's 1 while it's furled.
 pub fn Swing.sail_body(self, sail: Sail, height: Int, spread: Int = 1) -> List<Cell> {
   require spread == 1 or @notch == upright
+
+  // On a flat mast, it's a row that's just over the mast or just under it.
+  claim if @notch == 0 {
+    result.size == sail.widths.size and every i in 0..result.size {
+      result[i].x == @foot.x + @mast.folds.sign * (height + i)
+        and result[i].y == @foot.y + @mast.post - @mast.folds.sign * sail.side.sign
+    }
+  }
 
   side = sail.side.sign
   first = @index_of(@point(height, side))
