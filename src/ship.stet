@@ -90,6 +90,11 @@ pub fn Ship.position(self, name: Str) -> Cell {
   if @design(name) is :mast(_) { body[0] } else { grid.corner(body) }
 }
 
+// Whether `part` is a sail that's fastened on `mast`.
+pub spec fn Ship.is_sail_on(self, part: Str, mast: Str) -> Bool {
+  @parts.get(part)?.design is some(:sail(_)) and @joints.all.get(part)?.to == mast
+}
+
 // The mast that a fastened mast or sail swings with.
 pub fn Ship.mast_of(self, name: Str) -> Text {
   if @design(name) is :mast(_) { return name }
