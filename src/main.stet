@@ -10,8 +10,13 @@ import server/jobs
 import server/listener
 import server/saved_state
 import ./giant
+import ./pose
 import ./state { database }
 import ./talk
+import ./tug
+
+// A mast or a sail only moves when a thread pulls it.
+claim never uses pose.Pose.advanced except [tug.Tug.pull]
 
 data Options is cli.Cli {
   listen: net.Address,  // where players connect

@@ -26,7 +26,7 @@ pub type Line {
   claim every method { @length == old @length }
 
 pub fn Line.new(inside: Size, slack: Size) -> Line {
-  claim result.inside == inside and result.slack() == slack
+  claim result.inside == inside and result.slack() == slack and result.hauled == 0
 
   Line { length: inside + slack, inside }
 }

@@ -24,17 +24,97 @@ pub data Scene { pose: Pose, drawn: Int }
 pub data Raising { events: List<(Event, Scene)>, end: Scene, snag: Snag? }
 
 type Tug { scene: Scene, fist: List<Held>, events: List<(Event, Scene)> = [] }
+  // Each thread's account is of the real thread: its length as it was rigged, its route from where
+  // its knot is now, and how far the giant's hand has gone.
+  claim every held in @fist {
+    @scene.pose.ship.threads.get(held.part) == held.tied
+      and held.line.length == rigged_length(@scene.pose.ship, held.part, held.tied)
+      and held.line.inside == @scene.pose.route_length(held.part, held.tied)
+      and held.line.hauled == @scene.drawn
+  }
+  // He holds each thread until its part is up.
+  claim every part, _ in @scene.pose.ship.threads {
+    @scene.pose.is_up(part) or any held in @fist { held.part == part }
+  }
+  // No thread stretches, even in the step in which he lets go of it.
+  claim every method {
+    every held in old @fist {
+      @scene.pose.route_length(held.part, held.tied) + @scene.drawn <= held.line.length
+    }
+  }
+  // A part only moves if it's pulled by a thread that has no slack.
+  claim every method {
+    identical(@scene.pose.ship, old @scene.pose.ship) and every part: Text {
+      @scene.pose.layout.bodies.get(part) == (old @scene).pose.layout.bodies.get(part)
+        or any held in old @fist {
+          held.line.inside + @scene.drawn == held.line.length
+            and can_pull(@scene.pose.ship, held.part, part)
+        }
+    }
+  }
+
+// A thread is cut to reach its knot on the folded ship, with the slack that its rigger asked for.
+fn rigged_length(ship: Ship, part: Str, tied: Thread) -> Int {
+  Pose(ship).route_length(part, tied) + tied.slack * span
+}
+
+// Whether the thread that's on one part can move another: itself, its mast or that mast's sails.
+spec fn can_pull(ship: Ship, tied: Str, moved: Str) -> Bool {
+  moved == tied
+    or ship.is_sail_on(moved, tied)
+    or ship.is_sail_on(tied, moved)
+    or (ship.joints.all.get(tied)?.to is some(mast)
+      and ship.is_sail_on(tied, mast)
+      and ship.is_sail_on(moved, mast))
+}
 
 pub fn play(ship: Ship) -> Raising {
+  claim identical(result.end.pose.ship, Frozen.of(ship))
+
+  // However a raising ends, no thread that's still held has stretched.
+  claim every part, tied in ship.threads {
+    result.end.pose.is_up(part)
+      or result.end.pose.route_length(part, tied) + result.end.drawn
+        <= rigged_length(result.end.pose.ship, part, tied)
+  }
+
+  // Unless something snags, whatever has a thread goes all the way up.
+  claim if result.snag is none {
+    every part, _ in ship.threads { result.end.pose.is_up(part) }
+  }
+
   var tug = Tug(ship)
   while not tug.fist.is_empty() {
-    tug.step() catch snag { return Raising { events: tug.events, end: tug.scene, snag } }
+    invariant identical(tug.scene.pose.ship, Frozen.of(ship))
+
+    tug.step() catch snag {
+      spec end = tug.scene
+      prove every held in tug.fist {
+        end.pose.route_length(held.part, held.tied) + end.drawn
+          <= rigged_length(end.pose.ship, held.part, held.tied)
+      }
+
+      prove every part, tied in end.pose.ship.threads {
+        end.pose.is_up(part)
+          or any held in tug.fist { held.part == part and identical(held.tied, tied) }
+      }
+
+      prove every part, tied in end.pose.ship.threads {
+        end.pose.is_up(part)
+          or end.pose.route_length(part, tied) + end.drawn
+            <= rigged_length(end.pose.ship, part, tied)
+      }
+
+      return Raising { events: tug.events, end: tug.scene, snag }
+    }
   }
 
   Raising { events: tug.events, end: tug.scene, snag: none }
 }
 
 fn Tug.new(ship: Ship) -> Tug {
+  claim identical(result.scene.pose, Pose(ship)) and result.scene.drawn == 0
+
   start = Pose(ship)
   fist = ship.threads.map((part, tied) => {
     Held { part, tied, line: Line(start.route_length(part, tied), tied.slack * span) }
@@ -75,15 +155,32 @@ fn Tug.pull(edit self, index: Int) {
   moving = @scene.pose.next_to_move(part) else panic("the giant lets go of a part that's up")
   next = @scene.pose.advanced(moving) catch hit { fail Snag.hit(hit) }
   if next.route_length(part, tied) >= line.inside { fail Snag.wrong_way(part, moving) }
-  for edit held in @fist {
+  @fist = follow_knots(@fist, next, moving)
+  @fist.retain(held => next.next_to_move(held.part) is not none)
+  @scene.pose = next
+  if milestone(@scene.pose, moving) is some(event) { @note(event) }
+}
+
+// The threads once their knots have gone to `next`. It fails if one of them is too short for that.
+fn follow_knots(fist: [Held], next: Pose, moving: Str) -> List<Held> fails Snag {
+  claim if succeeds {
+    result.size == fist.size and every i, held in result {
+      held.part == fist[i].part
+        and held.tied == fist[i].tied
+        and held.line.length == fist[i].line.length
+        and held.line.hauled == fist[i].line.hauled
+        and held.line.inside == next.route_length(held.part, held.tied)
+    }
+  }
+
+  var followed = copy fist
+  for edit held in followed {
     if not held.line.follow_knot(next.route_length(held.part, held.tied)) {
       fail Snag.held_back(held.part, moving)
     }
   }
 
-  @fist.retain(held => next.next_to_move(held.part) is not none)
-  @scene.pose = next
-  if milestone(@scene.pose, moving) is some(event) { @note(event) }
+  followed
 }
 
 fn Tug.note(edit self, take event: Event) { @events.push((event, @scene)) }
