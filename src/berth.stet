@@ -50,6 +50,14 @@ fn Job.place(self) -> Place {
   }
 }
 
+spec fn Job.takes_out(self, name: Str, worker: Str) -> Bool {
+  if self is :fetch(other) | :dismiss(other) {
+    name == other
+  } else {
+    self is :climb_out and name == worker
+  }
+}
+
 pub fn Berth.new(title: Str, kind: Bottle, owner: Str) -> Berth {
   Berth { title, owner, crew: [owner], ship: Ship(kind) }
 }
@@ -58,6 +66,18 @@ pub fn Berth.new(title: Str, kind: Bottle, owner: Str) -> Berth {
 pub fn Berth.work(edit self, worker: Str, job: Job) {
   // Nobody but its crew can change a ship.
   claim if not (old @crew).has(worker) { fails and identical(self, old self) }
+
+  // The ship stays its owner's, and only they choose the crew.
+  claim @owner == old @owner and (worker == @owner or @crew == old @crew)
+  claim if (old @crew).has(@owner) { @crew.has(@owner) }
+
+  // A worker counts as inside from when they climb in until they climb out or are sent out.
+  claim if succeeds and job is :climb_in { @inside.has(worker) }
+  claim every name in old @inside { @inside.has(name) or job.takes_out(name, worker) }
+
+  // Only a worker who's inside can fasten or rig a part.
+  claim (old @inside).has(worker)
+    or (identical(@ship.joints, old @ship.joints) and identical(@ship.threads, old @ship.threads))
 
   if not @crew.has(worker) {
     fail Refusal("You aren't in this crew. Ask {@owner} to invite you.")
@@ -124,16 +144,24 @@ pub type Hindrance =
   | snagged
   | still_inside(Text)
 
+// Nobody is inside, and every part is connected and has gone all the way up. One is a sail.
+pub spec fn Berth.is_finished_by(self, raising: Raising) -> Bool {
+  @inside.is_empty()
+    and raising.snag is none
+    and (any _, part in @ship.parts { part.design is :sail(_) })
+    and every name, _ in @ship.parts { @ship.joints.all.has(name) and raising.end.pose.is_up(name) }
+}
+
 // Why the giant won't cork the bottle after this raising. If there's nothing, the ship is finished.
 pub fn Berth.hindrances(self, raising: Raising) -> List<Hindrance> {
-  claim if result.is_empty() {
-    @inside.is_empty()
-      and raising.snag is none
-      and every name, _ in @ship.parts { @ship.joints.all.has(name) }
-  }
+  claim result.is_empty() == @is_finished_by(raising)
 
   var found = List<Hindrance>()
   for name, _ in @ship.parts {
+    invariant found.is_empty() == every done, _ in @ship.parts {
+      _rest.has(done) or (@ship.joints.all.has(done) and raising.end.pose.is_up(done))
+    }
+
     if @part_hindrance(name, raising.end.pose) is some(hindrance) { found.push(hindrance) }
   }
 
@@ -152,6 +180,13 @@ fn Berth.part_hindrance(self, name: Str, raised: Pose) -> Hindrance? {
 
 // Everyone who designed or fastened one of the ship's parts, or tied one of its threads.
 pub fn Berth.builders(self) -> List<Text> {
+  claim every name: Text {
+    result.has(name)
+      == ((any _, part in @ship.parts { part.designer == name })
+        or (any _, joint in @ship.joints.all { joint.by == name })
+        or (any _, tied in @ship.threads { tied.by == name }))
+  }
+
   names = @ship.parts.map((_, part) => part.designer)
     + @ship.joints.all.map((_, joint) => joint.by)
     + @ship.threads.map((_, tied) => tied.by)

@@ -83,6 +83,30 @@ test "only the owner chooses the crew, and someone who's dismissed can do no mor
   expect berth.builders().has("bo")
 }
 
+test "a crew stops at 20, and nobody is in it twice" {
+  var berth = Berth("Ark", :flask, "ann")
+  for i in 1..20 { berth.work("ann", :invite("hand{i}")) }
+
+  expect berth.work("ann", :invite("bo")) fails Refusal { reason: "A crew has at most 20 people." }
+  berth.work("ann", :dismiss("hand1"))
+  job = each(Job.invite("ann"), :invite("hand2"), :dismiss("hand1"), :fetch("hand2"))
+  expect berth.work("ann", job) fails Refusal { .. }
+}
+
+test "designing, fastening and rigging each earn a place among the builders" {
+  var berth = ready_sloop()
+  for job in [Job.make("crate", hull("#")), :feed("crate")] { berth.work("ann", job) }
+
+  berth.work("di", :climb_in)
+  berth.work("di", :move("crate", Cell(20, 9)))
+  expect berth.builders() == ["ann", "bo", "cy"]
+
+  deed =
+    each(Job.make("raft", hull("#")), :fasten("crate", Cell(12, 1)), :tie("main", none, none, 0))
+  berth.work("di", deed)
+  expect berth.builders() == ["ann", "bo", "cy", "di"]
+}
+
 // ## A crew that works at random
 
 fn random_design(edit rng: random.Rng, part: Str) -> Design {
