@@ -1,33 +1,8 @@
 import random
 import ./film
-import ./samples { hull, sail }
+import ./samples { hull, ready_sloop, sail }
 
 fn hindrances_now(berth: Berth) -> List<Hindrance> { berth.hindrances(tug.play(berth.ship)) }
-
-// ann designs and feeds the parts, bo fastens them, cy rigs them, and di only watches.
-fn ready_sloop() -> Berth {
-  var berth = Berth("Minnow", :flask, "ann")
-  for player in ["bo", "cy", "di"] { berth.work("ann", :invite(player)) }
-  for worker in ["bo", "cy", "di"] { berth.work(worker, :climb_in) }
-
-  parts = [
-    ("keel", hull("########")),
-    ("main", design.parse_mast("8")),
-    ("jib", sail("left", "1 2")),
-  ]
-  for (name, made) in parts {
-    berth.work("ann", :make(name, made))
-    berth.work("ann", :feed(name))
-  }
-
-  berth.work("bo", :fasten("keel", Cell(12, 0)))
-  berth.work("bo", :fasten("main", Cell(15, 1)))
-  berth.work("bo", :fasten_sail("jib", "main", none))
-  berth.work("cy", :tie("jib", none, none, 0))
-  for worker in ["bo", "cy", "di"] { berth.work(worker, :climb_out) }
-
-  berth
-}
 
 test "a whole ship with everyone out is finished, and those who worked on it are its builders" {
   expect hindrances_now(ready_sloop()) == []

@@ -24,6 +24,20 @@ pub fn schedule(edit site: Site, before: Berth, now: Moment) {
 }
 
 pub fn tug_bottle(edit state: State, number: Int, now: Moment) {
+  // He shelves the ship exactly if his tug finishes it, and otherwise leaves it as it was.
+  claim if (old state).sites.row(number) is some(was) {
+    if was.berth.is_finished_by(tug.play(was.berth.ship)) {
+      state.shelf.row(number) is not none
+    } else {
+      identical(state.shelf, old state.shelf)
+        and state.sites.row(number) is some(left)
+        and identical(left.berth, was.berth)
+    }
+  }
+
+  // He touches no other bottle.
+  claim state.sites.differs_only_at(old state.sites, number)
+
   var site = state.sites.get(number) else panic("a bottle that's due is in the yard")
   site.tug_at = none
   site.tugs += 1

@@ -1,4 +1,5 @@
 // Ships for the other modules' tests.
+import ./berth { Berth }
 import ./bottle { Bottle }
 import ./design { Design }
 import ./grid { Cell }
@@ -40,4 +41,29 @@ pub fn sloop() -> Ship {
   fit(edit ship, "main", design.parse_mast("9"), 16, 2)
   fit_sail(edit ship, "jib", sail("left", "1 2 3 4 5 6"), "main")
   ship
+}
+
+// ann designs and feeds the parts, bo fastens them, cy rigs them, and di only watches.
+pub fn ready_sloop() -> Berth {
+  var berth = Berth("Minnow", :flask, "ann")
+  for player in ["bo", "cy", "di"] { berth.work("ann", :invite(player)) }
+  for worker in ["bo", "cy", "di"] { berth.work(worker, :climb_in) }
+
+  parts = [
+    ("keel", hull("########")),
+    ("main", design.parse_mast("8")),
+    ("jib", sail("left", "1 2")),
+  ]
+  for (name, made) in parts {
+    berth.work("ann", :make(name, made))
+    berth.work("ann", :feed(name))
+  }
+
+  berth.work("bo", :fasten("keel", Cell(12, 0)))
+  berth.work("bo", :fasten("main", Cell(15, 1)))
+  berth.work("bo", :fasten_sail("jib", "main", none))
+  berth.work("cy", :tie("jib", none, none, 0))
+  for worker in ["bo", "cy", "di"] { berth.work(worker, :climb_out) }
+
+  berth
 }

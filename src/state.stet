@@ -55,11 +55,44 @@ pub State is store.Tables
 pub const database = saved_state.Database<State>.new()
 
 pub State is saved_state.Stored {
-  // This runs after every change, and nothing is saved if a rule is broken.
+  // This runs after every change, and nothing is saved if a rule is broken. It's also proved that
+  // no change can break one.
   fn rules(before: State, after: State, edit tx: saved_state.Tx) {
     shelf_is_kept = after.shelf.all_old_rows(before.shelf, _ => false)
-    tx.guard_rule("a ship on the shelf is never changed or removed", shelf_is_kept)
+    kept_shelf = tx.keeps_rule("a ship on the shelf is never changed or removed", shelf_is_kept)
+    proved require kept_shelf
+
+    shelved_when_ready = after.shelf.all_changes(before.shelf, (number, _, exhibit) => {
+      shown = exhibit else return true
+      site = before.sites.get(number) else return false
+      is_ready(site.berth) and is_plaque_of(shown, site.berth) and not after.sites.has(number)
+    })
+
+    kept_shelved_when_ready = tx.keeps_rule(
+      "a ship is shelved whole and empty, under its builders' names",
+      shelved_when_ready,
+    )
+    proved require kept_shelved_when_ready
+
+    nobody_is_lost = after.sites.all_changes(before.sites, (_, was, site) => {
+      site is not none or (was?.berth.inside.is_empty() else true)
+    })
+
+    kept_nobody_is_lost =
+      tx.keeps_rule("no bottle leaves the yard with a worker in it", nobody_is_lost)
+    proved require kept_nobody_is_lost
   }
+}
+
+// Every part is connected to the hull, and all the workers are out.
+fn is_ready(berth: Berth) -> Bool {
+  berth.inside.is_empty() and berth.ship.parts.all((name, _) => berth.ship.joints.all.has(name))
+}
+
+fn is_plaque_of(exhibit: Exhibit, berth: Berth) -> Bool {
+  exhibit.title == berth.title
+    and exhibit.owner == berth.owner
+    and exhibit.builders == berth.builders()
 }
 
 pub fn State.whereabouts(self, player: Str) -> Int? { @players.get(player)?.at }

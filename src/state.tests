@@ -1,0 +1,62 @@
+// These tests break each rule in `State.rules` on purpose. No command does, so nothing else would
+// notice if one were weakened.
+import ./samples { hull, ready_sloop }
+
+fn minnow(builders: List<Text> = ["ann", "bo", "cy"]) -> Exhibit {
+  Exhibit {
+    title: "Minnow",
+    owner: "ann",
+    builders,
+    parts: 3,
+    tugs: 1,
+    finished: Moment.epoch(),
+    picture: "",
+  }
+}
+
+// Whether the rules allow an edit, in a yard that has ship 1 on the shelf and this in bottle 2.
+fn is_allowed(berth: Berth, make_edit: fn(edit State)) -> Bool {
+  var before = State {}
+  before.shelf.insert(1, minnow())
+  before.sites.insert(2, Site { berth })
+  var after = copy before, tx = saved_state.fake_tx("", Moment.epoch())
+  make_edit(edit after)
+  saved_state.run_rules(before, after, edit tx)
+  tx.broken_rule is none
+}
+
+fn shelve(edit state: State, exhibit: Exhibit = minnow()) {
+  state.sites.remove(2)
+  state.shelf.insert(2, exhibit)
+}
+
+test "a ship on the shelf can't be removed or relabeled" {
+  expect not is_allowed(ready_sloop(), state => state.shelf.remove(1))
+  expect not is_allowed(ready_sloop(), state => state.shelf.put(1, minnow(["eve"])))
+}
+
+test "a ship only gets to the shelf from its bottle, under its own name and its builders'" {
+  expect is_allowed(ready_sloop(), state => shelve(edit state))
+  expect not is_allowed(ready_sloop(), state => state.shelf.insert(each(2, 3), minnow()))
+
+  wrong = each(
+    minnow(["ann", "bo"]),
+    Exhibit { ..minnow(), title: "Sprat" },
+    Exhibit { ..minnow(), owner: "bo" },
+  )
+  expect not is_allowed(ready_sloop(), state => shelve(edit state, wrong))
+}
+
+test "a ship with a part left over can be abandoned, but not shelved" {
+  var berth = ready_sloop()
+  berth.work("ann", :make("crate", hull("#")))
+  expect is_allowed(berth, state => state.sites.remove(2))
+  expect not is_allowed(berth, state => shelve(edit state))
+}
+
+test "a ship with a worker inside can't be abandoned or shelved" {
+  var berth = ready_sloop()
+  berth.work("di", :climb_in)
+  expect not is_allowed(berth, state => state.sites.remove(2))
+  expect not is_allowed(berth, state => shelve(edit state))
+}
