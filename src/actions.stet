@@ -12,8 +12,25 @@ import ./views
 const max_unfinished = 3
 const max_shelved = 1000
 
+// Nobody but its crew can change a bottle, and only its owner can choose the crew or abandon it.
+spec fn may_change(player: Str, was: Site, now: Site?) -> Bool {
+  player == was.berth.owner
+    or now is some(site)
+      and if was.berth.crew.has(player) {
+        site.berth.owner == was.berth.owner and site.berth.crew == was.berth.crew
+      } else {
+        identical(site, was)
+      }
+}
+
 // Returns the reply.
 pub fn run(edit state: State, player: Str, action: Action, now: Moment) -> Text {
+  claim every number: Int {
+    if (old state).sites.row(number) is some(was) {
+      may_change(player, was, state.sites.row(number))
+    }
+  }
+
   match action {
     :begin(kind, title) => begin(edit state, player, kind, title, now)
     :visit(number) => visit(edit state, player, number, now)

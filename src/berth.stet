@@ -19,6 +19,7 @@ pub type Berth {
   pub readonly inside: List<Text> = [],
   pub readonly ship: Ship,
 }
+  claim @crew.has(@owner)
 
 pub Berth is store.Row
 
@@ -69,7 +70,6 @@ pub fn Berth.work(edit self, worker: Str, job: Job) {
 
   // The ship stays its owner's, and only they choose the crew.
   claim @owner == old @owner and (worker == @owner or @crew == old @crew)
-  claim if (old @crew).has(@owner) { @crew.has(@owner) }
 
   // A worker counts as inside from when they climb in until they climb out or are sent out.
   claim if succeeds and job is :climb_in { @inside.has(worker) }

@@ -69,12 +69,18 @@ fn sign_up(connection: listener.Connection, word: Str, password: Str) -> Text {
 fn add_player(name: Str, password: Str) {
   password_hash = account.check_and_hash(password, account.PasswordRules {})
   database.change(rules.no_caller(), (state, _) => {
+    // Signing up touches no ship, and takes over nobody's name.
+    claim identical(state.sites, old state.sites)
+    claim if (old state).players.row(name) is not none { fails }
+
     if state.players.has(name) { fail Refusal("That name is taken.") }
     state.players.insert(name, Player { password_hash })
   })
 }
 
 fn log_in(connection: listener.Connection, word: Str, password: Str) -> Text {
+  claim if succeeds { last account.authenticate_conn returned :known(_) }
+
   name = word.lower_ascii()
   attempt = credentials.wrap_password(name, password)
   match account.authenticate_conn(connection.socket, attempt, find_account) {

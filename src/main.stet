@@ -9,6 +9,7 @@ import server/account
 import server/jobs
 import server/listener
 import server/saved_state
+import ./gate
 import ./giant
 import ./pose
 import ./state { database }
@@ -17,6 +18,13 @@ import ./tug
 
 // A mast or a sail only moves when a thread pulls it.
 claim never uses pose.Pose.advanced except [tug.Tug.pull]
+
+// The yard is only changed by a player's command, a sign-up or the giant's tug.
+claim never uses saved_state.Database.change except [
+  talk.act,
+  gate.add_player,
+  do_the_giants_rounds,
+]
 
 data Options is cli.Cli {
   listen: net.Address,  // where players connect

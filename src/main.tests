@@ -145,6 +145,27 @@ test "a visitor can look, but can't work until they're invited" {
   })
 }
 
+test "a player who's been dismissed can change nothing, though they're still connected" {
+  with_server(() => {
+    for player in ["ann", "bo"] { sign_up(player) }
+    rig_sloop("ann")
+    _ = play("ann", ["invite bo"])
+    _ = play("bo", ["visit 1", "hull raft ##", "hull crate #", "feed crate", "in"])
+    _ = play("ann", ["dismiss bo"])
+    for player in ["ann", "bo"] { _ = await_tug(player) }
+
+    view = send("ann", "look")
+    jobs = ["mast fore 2", "scrap raft", "feed raft", "withdraw crate", "fetch ann", "in"]
+    for line in jobs[..] + ["move crate 9 9", "tie main", "untie jib", "invite bo", "dismiss ann"] {
+      expect send("bo", line).starts_with("! You aren't in this crew.")
+    }
+
+    expect send("bo", "abandon 1").starts_with("! Only ann,")
+
+    expect send("ann", "look") == view
+  })
+}
+
 test "when two workers carry parts to one place at once, only one gets there" {
   with_server(() => {
     for player in ["ann", "bo"] { sign_up(player) }

@@ -6,13 +6,14 @@ import server/account
 import server/listener
 import server/rate
 import server/rules
+import server/saved_state
 import ./actions
 import ./command
 import ./gate
 import ./help
 import ./news { Notice }
 import ./refusal { Refusal }
-import ./state { database }
+import ./state { database, State }
 import ./views
 
 const max_line_size = 512
@@ -32,6 +33,11 @@ pub const options: listener.Options = listener.Options {
 }
 
 pub fn handle_connection(edit connection: listener.Connection) {
+  // Every command is carried out in the name that the gate admitted.
+  claim before actions.run(_, name, _, _) {
+    any gate.admit returned admitted { admitted == name }
+  }
+
   player = gate.admit(edit connection) else return
   connection.send("Welcome to the yard, {player}.\n{help.first_steps}")
   connection.idle_timeout = 1h
@@ -105,6 +111,10 @@ fn respond(player: Str, line: Str) -> List<Text>? {
 
 // The reply only comes once the action is on disk.
 fn act(player: Str, action: command.Action) -> Text {
+  claim if succeeds {
+    last saved_state.Database<State>.change<Text> returned saved and saved == result
+  }
+
   database.change(
     rules.no_caller(),
     (state, tx) => actions.run(edit state, player, action, tx.now),
