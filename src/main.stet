@@ -12,6 +12,7 @@ import server/saved_state
 import ./gate
 import ./giant
 import ./pose
+import ./privacy
 import ./state { database }
 import ./talk
 import ./tug

@@ -70,6 +70,23 @@ test "a name belongs to whoever has its password, even after a power failure" {
   })
 }
 
+test "a password opens only its own name, and is never shown, logged or saved" {
+  with_server(() => {
+    since = checkpoint()
+    sign_up("ann")
+    connect("bo")
+    var heard = send("bo", "signup bo rope-and-pulley") + send("bo", "login bo rope-and-pulley")
+    connect("thief")
+    expect send("thief", "login ann rope-and-pulley") == "! Wrong name or password.\n"
+
+    heard += listen("ann")
+    for password in ["tar-and-twine", "rope-and-pulley"] {
+      expect not heard.contains(password) and not since.was_logged(password)
+      expect scenarios.count_files_containing(password) == 0
+    }
+  })
+}
+
 test "of two who ask for a name at once, only one gets it" {
   with_server(() => {
     for i in 0..2 { connect("client-{i}") }
