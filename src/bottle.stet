@@ -39,3 +39,18 @@ pub fn Bottle.is_glass(self, cell: Cell) -> Bool {
 
 expect Bottle.flask.is_glass(each(Cell(3, 4), Cell(3, 9), Cell(5, 0), Cell(30, 5), Cell(9, -1)))
 expect not Bottle.flask.is_glass(each(Cell(-1, 0), Cell(4, 4), Cell(6, 0), Cell(29, 13)))
+
+test "each row of a bottle is open from its shoulder to its base" {
+  // Where the rows begin, from the floor up.
+  (kind, shoulders, base) = each(
+    (Bottle.flask, "65544000044556", 30),
+    (Bottle.magnum, "665544000445566", 36),
+    (Bottle.demijohn, "87766554400445566778", 36),
+  )
+  for y in -2..shoulders.size + 2 {
+    first = shoulders.get(y)?.to_digit(10) else base
+    for x in -2..base + 2 {
+      expect kind.is_glass(Cell(x, y)) == (0 <= x < first or x >= base)
+    }
+  }
+}

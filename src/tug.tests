@@ -46,6 +46,17 @@ test "a loose part anywhere in a mast's swing snags it" {
   expect hit_by(ship) == "main hits crate at {16 + x} {3 + y}"
 }
 
+test "a loose part snags a sail that opens onto it, and not one that stops short" {
+  var ship = sloop()
+  tie(edit ship, "jib")
+  bring_in(edit ship, "crate", hull("#"))
+
+  // The jib opens left from x = 15, to 6 wide at y = 6 and one less in each row above.
+  at = Cell(each(9..=13), each(6..=11))
+  ship.move("crate", at)
+  expect hit_by(ship) == if 16 - at.x <= 12 - at.y { "jib hits crate at {at}" } else { "no hit" }
+}
+
 test "of two masts that lie one over the other, the upper has to go first" {
   var ship = bare_hull()
   fit(edit ship, "main", design.parse_mast("9"), 18, 2)
