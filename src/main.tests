@@ -275,6 +275,65 @@ test "whatever fails, a worker who was told they're out gets their ship on the s
   })
 }
 
+test "whatever fails, each job that was confirmed is kept" {
+  set_time_limit(120s)
+  with_server(() => {
+    sign_up("ann")
+    _ = play("ann", ["begin flask Minnow"])
+    (made, fed) = simulate(() => (send("ann", "hull keel ####"), send("ann", "feed keel")))
+
+    power_loss()
+    start([])
+    log_in("back", "ann")
+    view = send("back", "look")
+    if made.starts_with("ann makes keel") { expect view.contains("  keel: hull section") }
+    if fed.starts_with("ann feeds keel") { expect view.contains("loose at 26 8") }
+  })
+}
+
+test "a job that can't be saved is refused, and can be done once the disk has room" {
+  with_server(() => {
+    sign_up("ann")
+    _ = play("ann", ["begin flask Minnow"])
+    scenarios.set_disk_fault(:full)
+    expect send("ann", "hull keel ####") == "! That couldn't be saved. Try again later.\n"
+    expect not send("ann", "look").contains("keel")
+
+    scenarios.set_disk_fault(:ok)
+    wait(1m)
+    _ = play("ann", ["hull keel ####"])
+  })
+}
+
+test "a refused command leaves the player where they were, and begins no bottle" {
+  with_server(() => {
+    sign_up("ann")
+    view = play("ann", ["begin flask Minnow", "in", "look"])
+    expect send("ann", "begin flask Sprat").starts_with("! You're inside a bottle.")
+    expect send("ann", "look") == view
+
+    _ = play("ann", ["out"])
+    expect send("ann", "visit 2") == "! There's no bottle 2.\n"
+    expect send("ann", "look").starts_with("Bottle 1:")
+  })
+}
+
+test "a worker whose line drops stays inside, until they're sent out and the giant comes back" {
+  with_server(() => {
+    for player in ["ann", "bo"] { sign_up(player) }
+
+    rig_sloop("ann")
+    _ = play("ann", ["invite bo"])
+    _ = play("bo", ["visit 1", "in"])
+    _ = play("ann", ["out"])
+    scenarios.close("bo")
+    expect await_tug("ann").ends_with("  Still inside: bo\n")
+
+    _ = play("ann", [each("fetch bo", "dismiss bo")])
+    expect await_tug("ann").contains("The giant shelves \"Minnow\", by ann.")
+  })
+}
+
 test "the handbook's example ends on the shelf" {
   with_server(() => {
     sign_up("ann")
