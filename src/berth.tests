@@ -45,8 +45,22 @@ test "parts are fed from outside, and worked on inside" {
   var berth = ready_sloop()
   berth.work("ann", :make("crate", hull("#")))
   expect berth.work("ann", :untie("jib")) fails Refusal { .. }
+  expect berth.work("ann", each(:move("crate", Cell(9, 9)), :climb_out)) fails Refusal {
+    reason: "You're outside the bottle. To climb in, type: in",
+  }
+
   berth.work("ann", :climb_in)
   expect berth.work("ann", each(:feed("crate"), :climb_in)) fails Refusal { .. }
+}
+
+test "a sail is fastened and a thread tied just as their worker asked" {
+  var berth = ready_sloop()
+  jobs = [Job.climb_in, :untie("jib"), :unfasten("jib"), :fasten_sail("jib", "main", 3)]
+  for job in jobs { berth.work("di", job) }
+
+  berth.work("di", :tie("main", 5, Cell(13, 0), 7))
+  expect berth.ship.sail_height("jib") == 3 and berth.ship.joints.all.get("jib")?.by == "di"
+  expect berth.ship.threads.get("main") == Thread { knot: 5, eye: Cell(13, 0), slack: 7, by: "di" }
 }
 
 test "only the owner chooses the crew, and someone who's dismissed can do no more" {

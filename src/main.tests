@@ -339,6 +339,27 @@ test "the handbook's example ends on the shelf" {
     sign_up("ann")
     _ = play("ann", send("ann", "help example").lines()[2..])
     expect await_tug("ann").contains("The giant shelves \"Minnow\", by ann.")
+
+    // It's shown corked, with its mast upright and both sails set.
+    expect send("ann", "look 1").contains("[%%                      (:::::::::::||:::::::::::::)")
+  })
+}
+
+test "a player may send a burst of 250 commands, and then five a second" {
+  with_server(() => {
+    sign_up("ann")
+    expect send("ann", "yard\n".repeat(260)).count("The yard has") == 250
+    wait(2s)
+    expect send("ann", "yard\n".repeat(20)).count("The yard has") == 10
+  })
+}
+
+test "an address may try 100 sign-ups an hour" {
+  with_server(() => {
+    connect("crowd")
+    replies = send("crowd", "signup ann short\n".repeat(101).trim())
+    expect replies.count("! A password needs") == 100
+    expect replies.ends_with("! The giant has hired enough people from your address for now.\n")
   })
 }
 
