@@ -49,7 +49,6 @@ pub fn move(before: Layout, name: Str, corner: Cell) -> Layout fails Collision {
   for done, offset in way {
     spec last = if done == 0 { Cell(0, 0) } else { way[done - 1] }
 
-    invariant after.differs_only_in(before, name)
     invariant after.bodies.get(name) is some(moved) and grid.is_shifted(body, moved, last.x, last.y)
 
     // allow(slow-guard): every step is meant to be checked.

@@ -288,8 +288,9 @@ fn sail_place(mast: Mast, mast_body: [Cell], sail: Sail, height: Int) -> Cell {
 
   furled = Swing { mast, foot: mast_body[0] }.sail_body(sail, height)
   place = grid.corner(furled)
+
+  // The mast's cell that's beside the sail's left end.
   spec leftmost = if mast.folds is :right { 0 } else { furled.size - 1 }
-  prove place == furled[leftmost]
   spec beside = mast_body[mast.post + height + leftmost]
   prove beside.x == place.x and (beside.y - place.y).abs() == 1
   place

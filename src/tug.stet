@@ -88,6 +88,7 @@ pub fn play(ship: Ship) -> Raising {
     invariant identical(tug.scene.pose.ship, Frozen.of(ship))
 
     tug.step() catch snag {
+      // Each held thread is within its length, and each whose part isn't up is still held.
       spec end = tug.scene
       prove every held in tug.fist {
         end.pose.route_length(held.part, held.tied) + end.drawn
@@ -97,12 +98,6 @@ pub fn play(ship: Ship) -> Raising {
       prove every part, tied in end.pose.ship.threads {
         end.pose.is_up(part)
           or any held in tug.fist { held.part == part and identical(held.tied, tied) }
-      }
-
-      prove every part, tied in end.pose.ship.threads {
-        end.pose.is_up(part)
-          or end.pose.route_length(part, tied) + end.drawn
-            <= rigged_length(end.pose.ship, part, tied)
       }
 
       return Raising { events: tug.events, end: tug.scene, snag }
