@@ -14,6 +14,7 @@
 5. A finished ship stays on the shelf for good, with the names of those who built it.
 6. Nobody but its crew can change my ship.
 7. Work that the server has confirmed isn't lost in a crash.
+8. Nothing that the server shows a player gives away a password.
 
 ## Other rules that a player would notice
 The game's `help` pages give the rules of designing, fastening and rigging. Beyond those:

@@ -37,20 +37,43 @@ That lists the commands for the ship above, and `help` has the rest. A refusal b
 The giant draws all the threads in one fist, so the puzzle is in their slack: masts that lie over each other have to rise in the right order, before his arm runs out.
 
 ## What's proved
+The proofs don't rule out a panic, which saves nothing, and they trust the library's store.
+
+**Parts**
 - No part is ever in the glass, shares a cell with another part or crosses one between cells.
-- What a thread needs inside the bottle, plus what the giant has drawn out, is never more than its length, and neither hauling it nor moving its knot changes that length.
-- Taking up slack moves nothing, and a thread only pulls when its slack is exactly zero.
-- A ship is shelved only if nothing snagged, nobody is inside and every part has a joint. Each joint leads to a part nearer the first hull section, and there's only one of those.
-- A job on a ship is refused, and changes nothing, unless its worker is in the crew.
+- Between tugs, every part that was fed is wholly past the mouth, in the folded shape of its design. A move takes it where it was sent, and moves nothing else.
+- A part with a joint is in the bottle, and lies edge to edge with what holds it: a sail with a mast, and anything else with a hull section. It stays there until it's unfastened.
+- Each joint leads to a part nearer the first hull section. There's only one of those, and it's in the putty.
+
+**Threads**
+- At every step of a raising, a held thread's route from its knot to the ring, plus what the giant has drawn, is no more than its length as it was rigged. He holds it until its part is up.
+- A part only moves in a step in which a thread has no slack at all. That thread is on the part itself, on its mast, or on one of that mast's sails.
+- A mast that rises takes its sails with it, to the notch at which their knots are measured.
+- The ring is in the neck of every bottle, with a clear run to the mouth.
+
+These stop at the geometry. Where a knot is at a given notch, and how long its route is, are only tested.
+
+**Finishing**
+- A tug shelves a ship exactly when nothing snagged, nobody is inside, it has a sail, and every part has a joint and is all the way up. Any other tug leaves the ship as it was.
+- No change to the yard shelves a ship that has an unconnected part or a worker inside, or takes a bottle away with a worker in it.
+- A worker counts as inside from climbing in until they climb out, are fetched or are dismissed.
+- No change alters or removes a ship on the shelf. Its plaque has just the names that are recorded on its parts, joints and threads.
+
+**Players**
+- No command changes a bottle unless its player is in the crew, and only the owner can choose the crew or abandon it. Commands run under the name that the gate admitted.
+- Only a command, a sign-up or the giant changes the yard. A sign-up touches no bottle, and is refused if the name is taken.
+- An action is confirmed only once the store has reported it saved.
+- Past the gate, no reply or refusal depends on anyone's stored password, and nor does the news or the bottle that an action leaves. That says nothing of timing.
 
 ## What's checked as it runs
-- A part enters and leaves in the open air, and moves at most one cell at a time, so it can't jump through anything.
-- No change to the saved yard alters or removes a ship on the shelf.
+- A part enters and leaves in the open air, and moves at most one cell at a time, so it can't jump through anything. It's proved that each change to a layout keeps to this, but only because a step that didn't would panic.
+- The rules of the shelf are checked again at every change, and a ship's rules when it's loaded.
 
 ## What's only tested
-- The geometry: the slope of a bottle's shoulders, which cells a swinging part fills, and that joined parts touch.
-- How much thread a route needs, and that a pull moves only the mast and sails that its thread is on. Both are compared with trigonometry at every step of random raisings.
-- That a good ship does get finished, with the right builders' names.
-- Signing in, and that only its owner can abandon a ship or choose its crew.
+- The geometry: each bottle's shape, and which cells a swinging mast or an opening sail fills.
+- Where a knot is, and how much thread it needs. Both are compared with trigonometry at every step of random raisings, in every bottle, with knots at any height and sails of any shape.
+- That a part is carried or withdrawn whenever there's a clear way, which is compared with a plain search.
+- That a good rig does rise, that the giant comes when he should, and that a crew's jobs are accepted and recorded under the right names.
+- Signing in, and that a typed password isn't shown, logged or saved.
 - That confirmed work survives crashes and disk faults, and that players can act at the same time.
-- The commands, pictures and news.
+- The commands, pictures and news, and the limits on ships, crews and rates.
