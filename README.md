@@ -63,7 +63,7 @@ These stop at the geometry. Where a knot is at a given notch, and how long its r
 - No command changes a bottle unless its player is in the crew, and only the owner can choose the crew or abandon it. Commands run under the name that the gate admitted.
 - Only a command, a sign-up or the giant changes the yard. A sign-up touches no bottle, and is refused if the name is taken.
 - An action is confirmed only once the store has reported it saved.
-- Past the gate, no reply or refusal depends on anyone's stored password, and nor does the news or the bottle that an action leaves. That says nothing of timing.
+- The reply or refusal that's worked out for a query or an action doesn't depend on anyone's stored password, and nor does the news or the bottle that an action leaves. That doesn't cover the gate, the code that sends replies, or timing.
 
 ## What's checked as it runs
 - A part enters and leaves in the open air, and moves at most one cell at a time, so it can't jump through anything. It's proved that each change to a layout keeps to this, but only because a step that didn't would panic.
