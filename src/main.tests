@@ -87,6 +87,21 @@ test "a password opens only its own name, and is never shown, logged or saved" {
   })
 }
 
+// Signs up or logs in as ann on a new connection, with a password that needn't be UTF-8.
+fn at_gate(connection: Str, verb: Str, password: [u8]) -> Text {
+  connect(connection)
+  write_bytes(connection, concat(["{verb} ann ", password, "\n"]), 5s).bytes().utf8_lossy()
+}
+
+test "a password in another encoding isn't opened by any other of its length" {
+  with_server(() => {
+    // These are Russian words, as a client sends them in Windows-1251.
+    _ = at_gate("ann", "signup", [0xef, 0xee, 0xe4, 0xe2, 0xee, 0xe4, 0xed, 0xe0, 0xff])
+    reply = at_gate("thief", "login", [0xea, 0xee, 0xf0, 0xe0, 0xe1, 0xeb, 0xe8, 0xea, 0xe8])
+    expect reply == "! Wrong name or password.\n"
+  })
+}
+
 test "of two who ask for a name at once, only one gets it" {
   with_server(() => {
     for i in 0..2 { connect("client-{i}") }
