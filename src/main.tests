@@ -102,6 +102,19 @@ test "a password in another encoding isn't opened by any other of its length" {
   })
 }
 
+test "whatever bytes a password has, it opens its account and no other does" (byte: u8, other: u8) {
+  if byte == other { return }
+  with_server(() => {
+    password = concat(["tar", [byte], "and-twine"])
+    is_hired = at_gate("ann", "signup", password).starts_with("Welcome")
+    expect is_hired or byte is not '!'..='~'
+    expect at_gate("back", "login", password).starts_with("Welcome") == is_hired
+
+    guess = concat(["tar", [other], "and-twine"])
+    expect not at_gate("thief", "login", guess).contains("Welcome")
+  })
+}
+
 test "of two who ask for a name at once, only one gets it" {
   with_server(() => {
     for i in 0..2 { connect("client-{i}") }
