@@ -50,6 +50,12 @@ pub fn admit(edit connection: listener.Connection) -> Text? {
 
 fn sign_up(connection: listener.Connection, word: Str, password: Str) -> Text {
   name = words.name(word)
+
+  // Every byte that isn't UTF-8 is read as this character, so any such byte would match it.
+  if password.contains("\u{fffd}") {
+    fail Refusal("That password isn't in UTF-8. Use plain letters, digits and punctuation.")
+  }
+
   if not rate.spend(sign_ups, "{connection.source()}", 1) {
     fail Refusal("The giant has hired enough people from your address for now.")
   }
