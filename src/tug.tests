@@ -93,6 +93,34 @@ test "a thread that's led astern holds its mast back, unless it has slack" {
   expect raising.end.pose.next_to_move("jib") == "jib"  // It has no thread.
 }
 
+test "a thread that's only too short for a mast's last notch still holds it back" {
+  var ship = bare_hull()
+  fit(edit ship, "main", design.parse_mast("8"), 15, 2)
+  fit_sail(edit ship, "spanker", sail("right", "2 2"), "main")
+  tie(edit ship, "main")
+
+  // The giant draws 7.2 spans to stand the mast up, and the spanker's knot goes 7.9 from its eye.
+  tie(edit ship, "spanker", slack: 15, eye: Cell(25, 1))
+  expect play(ship).snag == :held_back("spanker", "main")
+
+  tie(edit ship, "spanker", slack: 16, eye: Cell(25, 1))
+  expect play(ship).snag is none
+}
+
+test "a sail isn't set if its last cell is beyond the giant's reach" {
+  var ship = bare_hull()
+  fit(edit ship, "main", design.parse_mast("7"), 16, 2)
+  fit_sail(edit ship, "jib", sail("left", "1 2"), "main")
+  tie(edit ship, "main")
+
+  // The jib's thread goes taut at 39.9 spans, and it takes another to open it.
+  tie(edit ship, "jib", slack: 34)
+  expect play(ship).snag == :out_of_reach
+
+  tie(edit ship, "jib", slack: 33)
+  expect play(ship).snag is none
+}
+
 // ## The spec's rules, measured on the cells of random ships
 
 type Small = Int where 0 <= it <= 7
