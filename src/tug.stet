@@ -52,6 +52,23 @@ type Tug { scene: Scene, fist: List<Held>, events: List<(Event, Scene)> = [] }
         }
     }
   }
+  // A part goes no further than the giant can really draw it.
+  claim every method {
+    identical(@scene.pose, old @scene.pose)
+      or any held in old @fist { can_draw_to(@scene.pose, held, old @fist) }
+  }
+
+// Whether drawing on one thread can bring the ship to the pose `next`. That thread has to come in,
+// and when it's taut there, the giant's hand has to be within his reach, with enough left of each
+// thread that has gone the other way.
+spec fn can_draw_to(next: Pose, puller: Held, fist: [Held]) -> Bool {
+  inside = next.route_length(puller.part, puller.tied)
+  drawn = puller.line.length - inside
+  inside < puller.line.inside and drawn <= thread.reach * span and every held in fist {
+    needed = next.route_length(held.part, held.tied)
+    needed <= held.line.inside or needed + drawn <= held.line.length
+  }
+}
 
 // A thread is cut to reach its knot on the folded ship, with the slack that its rigger asked for.
 fn rigged_length(ship: Ship, part: Str, tied: Thread) -> Int {

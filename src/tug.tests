@@ -231,8 +231,23 @@ fn expect_true_accounts(tug: Tug) {
   }
 }
 
+// How far the giant could draw a thread before it went taut, with its knot where it is now.
+fn spare(now: Pose, held: Held) -> F64 {
+  length = needed(Pose(now.ship), held.part, held.tied) + F64(held.tied.slack)
+  length - needed(now, held.part, held.tied)
+}
+
+// A part has only got to `after` once a thread that came in with it has been drawn taut there.
+fn expect_drawn_all_the_way(before: Pose, after: Pose, threads: [Held]) {
+  pulling = threads.filter(held => spare(after, held) > spare(before, held))
+  drawn = pulling.map(held => spare(after, held)).min_by(it => it) else panic("something pulled")
+  expect drawn < F64(thread.reach) + 0.001
+  for held in threads {
+    expect spare(after, held) > min(spare(before, held), drawn) - 0.001
+  }
+}
+
 fn expect_honest_threads(ship: Ship) {
-  start = Pose(ship)
   var tug = Tug(ship)
   while not tug.fist.is_empty() {
     expect_true_accounts(tug)
@@ -243,14 +258,12 @@ fn expect_honest_threads(ship: Ship) {
       return
     }
 
+    expect_drawn_all_the_way(before, tug.scene.pose, threads)
+    drawn = F64(tug.scene.drawn) / F64(span)
     var pulled = List<Text>()
     for held in threads {
-      length = needed(start, held.part, held.tied) + F64(held.tied.slack)
-      left_inside = length - F64(tug.scene.drawn) / F64(span)
-      expect needed(tug.scene.pose, held.part, held.tied) <= left_inside + 0.001
-      if needed(before, held.part, held.tied) >= left_inside - 0.001 {
-        pulled.push(ship.mast_of(held.part))
-      }
+      expect spare(tug.scene.pose, held) >= drawn - 0.001
+      if spare(before, held) <= drawn + 0.001 { pulled.push(ship.mast_of(held.part)) }
     }
 
     for name, body in tug.scene.pose.layout.bodies {
