@@ -48,6 +48,7 @@ The proofs don't rule out a panic, which saves nothing, and they trust the libra
 **Threads**
 - At every step of a raising, a held thread's route from its knot to the ring, plus what the giant has drawn, is no more than its length as it was rigged. He holds it until its part is up.
 - A part only moves in a step in which a thread has no slack at all. That thread is on the part itself, on its mast, or on one of that mast's sails.
+- A part moves by a notch or a cell at a time, and only if the giant could draw a thread taut again at the end of that step. That's within his reach, and stretches no thread whose knot went the other way.
 - A mast that rises takes its sails with it, to the notch at which their knots are measured.
 - The ring is in the neck of every bottle, with a clear run to the mouth.
 

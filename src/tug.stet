@@ -167,7 +167,10 @@ fn Tug.pull(edit self, index: Int) {
   moving = @scene.pose.next_to_move(part) else panic("the giant lets go of a part that's up")
   next = @scene.pose.advanced(moving) catch hit { fail Snag.hit(hit) }
   if next.route_length(part, tied) >= line.inside { fail Snag.wrong_way(part, moving) }
-  @fist = follow_knots(@fist, next, moving)
+  followed = follow_knots(@fist, next, moving)
+  check_draw(@fist, followed, index, moving)
+  prove any held in @fist { can_draw_to(next, held, @fist) }
+  @fist = followed
   @fist.retain(held => next.next_to_move(held.part) is not none)
   @scene.pose = next
   if milestone(@scene.pose, moving) is some(event) { @note(event) }
@@ -193,6 +196,36 @@ fn follow_knots(fist: [Held], next: Pose, moving: Str) -> List<Held> fails Snag 
   }
 
   followed
+}
+
+// A part moves a whole step at once, but it takes the giant until one of the threads that came in
+// with it is taut again. This fails if his hand can't go that far.
+fn check_draw(before: [Held], after: [Held], puller: Int, moving: Str) fails Snag {
+  proved require 0 <= puller < after.size == before.size
+  proved require after[puller].line.inside < before[puller].line.inside
+  claim if succeeds {
+    any i, taut in after {
+      taut.line.inside < before[i].line.inside
+        and taut.line.length - taut.line.inside <= thread.reach * span
+        and every j, held in after {
+          held.line.inside <= before[j].line.inside or held.line.slack() >= taut.line.slack()
+        }
+    }
+  }
+
+  var lead = puller
+  for i, held in after {
+    has_come_in = held.line.inside < before[i].line.inside
+    if has_come_in and held.line.slack() < after[lead].line.slack() { lead = i }
+  }
+
+  distance = after[lead].line.slack()
+  for i, held in after {
+    has_gone_back = held.line.inside > before[i].line.inside
+    if has_gone_back and held.line.slack() < distance { fail Snag.held_back(held.part, moving) }
+  }
+
+  if after[lead].line.hauled + distance > thread.reach * span { fail Snag.out_of_reach }
 }
 
 fn Tug.note(edit self, take event: Event) { @events.push((event, @scene)) }
