@@ -32,6 +32,15 @@ test "a snag is named and marked, along with all else that's wrong" {
   ]
 }
 
+test "a raising that outruns the giant's arm is told as stopping at its end" {
+  var ship = sloop()
+  tie(edit ship, "main")
+  tie(edit ship, "jib", slack: 40)
+  film = shoot(tug.play(ship), [:snagged])
+  expect film.verdict.starts_with("SNAG! The giant's arm ends at 40 spans.")
+  expect film.frames.join("").contains("  40 spans drawn: everything stops.\n")
+}
+
 test "a ship with many masts is told in full, but in few pictures" {
   var ship = bare_hull()
   masts = each(1..=9)
