@@ -253,8 +253,13 @@ fn expect_honest_threads(ship: Ship) {
     expect_true_accounts(tug)
     before = copy tug.scene.pose
     threads = copy tug.fist
-    tug.step() catch _ {
+    tug.step() catch snag {
       expect tug.scene.pose.layout == before.layout
+
+      // He stops at a taut thread, or at the end of his arm, which is at most a step further.
+      is_taut = threads.any(held => spare(before, held) < F64(tug.scene.drawn) / F64(span) + 0.001)
+      expect is_taut or tug.scene.drawn == thread.reach * span
+      expect snag != :out_of_reach or tug.scene.drawn >= (thread.reach - 1) * span
       return
     }
 
@@ -298,5 +303,12 @@ test "that holds too for threads that pull against each other, whatever their sl
   tie(edit ship, "main")
   tie(edit ship, "jib", slack: each(0, 3))
   tie(edit ship, "spanker", slack: each(0..=thread.reach), eye: Cell(25, 1))
+  expect_honest_threads(ship)
+}
+
+test "it holds for a sail whose thread is taut anywhere up to the giant's reach, or beyond it" {
+  var ship = sloop()
+  tie(edit ship, "main")
+  tie(edit ship, "jib", slack: each(0..=thread.reach))
   expect_honest_threads(ship)
 }
