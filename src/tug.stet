@@ -32,6 +32,8 @@ type Tug { scene: Scene, fist: List<Held>, events: List<(Event, Scene)> = [] }
       and held.line.inside == @scene.pose.route_length(held.part, held.tied)
       and held.line.hauled == @scene.drawn
   }
+  // His arm is only so long.
+  claim @scene.drawn <= thread.reach * span
   // He holds each thread until its part is up.
   claim every part, _ in @scene.pose.ship.threads {
     @scene.pose.is_up(part) or any held in @fist { held.part == part }
@@ -138,14 +140,14 @@ fn Tug.new(ship: Ship) -> Tug {
 // Draws the threads until one is taut, and lets that one move its part by a notch.
 fn Tug.step(edit self) {
   tautest = @fist.find_min_by(held => held.line.slack()) else return
-  distance = @fist[tautest].line.slack()
-  if @scene.drawn + distance > thread.reach * span { fail Snag.out_of_reach }
-  @haul(distance)
+  @haul(min(@fist[tautest].line.slack(), thread.reach * span - @scene.drawn))
+  if @fist[tautest].line.slack() > 0 { fail Snag.out_of_reach }
   @pull(tautest)
 }
 
 fn Tug.haul(edit self, distance: Int) {
   proved require distance >= 0 and every held in @fist { distance <= held.line.slack() }
+  proved require @scene.drawn + distance <= thread.reach * span
 
   // Taking up slack moves nothing.
   claim identical(@scene.pose, old @scene.pose)
