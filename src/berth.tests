@@ -41,6 +41,31 @@ test "a sail that stays furled holds the ship up" {
   expect hindrances_now(berth) == [:not_raised("jib")]
 }
 
+test "a sail that swings out of the mouth holds the ship up" {
+  // The hull climbs into the neck, where a short mast stands at the very mouth.
+  var berth = Berth("Stowaway", :flask, "ann")
+  parts = [
+    ("keel", hull("# # # #"), Job.fasten("keel", Cell(6, 0))),
+    ("stem", hull("# # # #"), Job.fasten("stem", Cell(6, 4))),
+    ("deck", hull("######"), Job.fasten("deck", Cell(0, 5))),
+    ("main", design.parse_mast("1", "right", "0"), Job.fasten("main", Cell(0, 6))),
+    ("jib", sail("left", "1"), Job.fasten_sail("jib", "main", none)),
+    ("roof", hull("#######"), Job.fasten("roof", Cell(0, 8))),
+  ]
+  for (name, made, fitting) in parts {
+    for job in [Job.make(name, made), :feed(name), :climb_in, fitting, :climb_out] {
+      berth.work("ann", job)
+    }
+  }
+
+  for job in [Job.climb_in, :tie("main", none, Cell(0, 8), 0), :climb_out] {
+    berth.work("ann", job)
+  }
+
+  expect tug.play(berth.ship).end.pose.layout.body("jib") == [Cell(-1, 7)]
+  expect hindrances_now(berth) != []
+}
+
 test "parts are fed from outside, and worked on inside" {
   var berth = ready_sloop()
   berth.work("ann", :make("crate", hull("#")))
