@@ -65,6 +65,11 @@ fn shelve(edit state: State, number: Int, site: Site, raising: tug.Raising, now:
   proved require every name, _ in site.berth.ship.parts { site.berth.ship.joints.all.has(name) }
   proved require site.berth.inside.is_empty() and raising.snag is none
 
+  // All of it is behind the cork.
+  proved require every _, body in raising.end.pose.layout.bodies {
+    every cell in body { cell.x >= 0 }
+  }
+
   exhibit = Exhibit {
     title: site.berth.title,
     owner: site.berth.owner,
