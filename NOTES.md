@@ -20,6 +20,7 @@
 The game's `help` pages give the rules of designing, fastening and rigging. Beyond those:
 - The giant passes over a bottle that has no threads. After a tug he also passes over it until its ship changes or its last worker comes out.
 - A part that's still on the bench counts as unconnected, so it has to be fitted or scrapped.
+- A sail that swings out of the mouth is in the way of the cork, so its ship isn't finished.
 - Nothing falls. A loose part hangs where it's left, and is in the way there. Parts are never turned as they're carried.
 - A part is carried or withdrawn by any clear way, even one that goes out of the mouth and back in by another row.
 - A feed is refused unless the whole part gets past the mouth by sliding straight in.

@@ -42,7 +42,7 @@ The proofs don't rule out a panic, which saves nothing, and they trust the libra
 **Parts**
 - No part is ever in the glass, shares a cell with another part or crosses one between cells.
 - Between tugs, every part that was fed is wholly past the mouth, in the folded shape of its design. A move takes it where it was sent, and moves nothing else.
-- A part with a joint is in the bottle, and lies edge to edge with what holds it: a sail with a mast, and anything else with a hull section. It stays there until it's unfastened.
+- Between tugs, a part with a joint is in the bottle, and lies edge to edge with what holds it: a sail with a mast, and anything else with a hull section. It stays there until it's unfastened.
 - Each joint leads to a part nearer the first hull section. There's only one of those, and it's in the putty.
 
 **Threads**
@@ -55,7 +55,7 @@ The proofs don't rule out a panic, which saves nothing, and they trust the libra
 These stop at the geometry. Where a knot is at a given notch, and how long its route is, are only tested.
 
 **Finishing**
-- A tug shelves a ship exactly when nothing snagged, nobody is inside, it has a sail, and every part has a joint and is all the way up. Any other tug leaves the ship as it was.
+- A tug shelves a ship exactly when nothing snagged, nobody is inside, it has a sail, and every part has a joint, is all the way up and is wholly past the mouth. Any other tug leaves the ship as it was.
 - No change to the yard shelves a ship that has an unconnected part or a worker inside, or takes a bottle away with a worker in it.
 - A worker counts as inside from climbing in until they climb out, are fetched or are dismissed.
 - No change alters or removes a ship on the shelf. Its plaque has just the names that are recorded on its parts, joints and threads.

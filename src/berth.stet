@@ -141,14 +141,17 @@ pub type Hindrance =
   | on_bench(Text)
   | loose(Text)
   | not_raised(Text)
+  | sticks_out(Text)
   | snagged
   | still_inside(Text)
 
-// Nobody is inside, and every part is connected and has gone all the way up. One is a sail.
+// Nobody is inside, and every part is connected, has gone all the way up and is still behind the
+// mouth. One is a sail.
 pub spec fn Berth.is_finished_by(self, raising: Raising) -> Bool {
   @inside.is_empty()
     and raising.snag is none
     and (any _, part in @ship.parts { part.design is :sail(_) })
+    and raising.end.pose.is_in_bottle()
     and every name, _ in @ship.parts { @ship.joints.all.has(name) and raising.end.pose.is_up(name) }
 }
 
@@ -165,9 +168,21 @@ pub fn Berth.hindrances(self, raising: Raising) -> List<Hindrance> {
     if @part_hindrance(name, raising.end.pose) is some(hindrance) { found.push(hindrance) }
   }
 
+  found += sticking_out(raising.end.pose)
   if not @ship.parts.any((_, part) => part.design is :sail(_)) { found.push(:no_sail) }
   if raising.snag is not none { found.push(:snagged) }
   found + @inside.map(worker => Hindrance.still_inside(worker))
+}
+
+fn sticking_out(raised: Pose) -> List<Hindrance> {
+  claim result.is_empty() == raised.is_in_bottle()
+
+  var found = List<Hindrance>()
+  for name, body in raised.layout.bodies {
+    if body.any(cell => cell.x < 0) { found.push(:sticks_out(name)) }
+  }
+
+  found
 }
 
 fn Berth.part_hindrance(self, name: Str, raised: Pose) -> Hindrance? {

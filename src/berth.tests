@@ -63,7 +63,7 @@ test "a sail that swings out of the mouth holds the ship up" {
   }
 
   expect tug.play(berth.ship).end.pose.layout.body("jib") == [Cell(-1, 7)]
-  expect hindrances_now(berth) != []
+  expect hindrances_now(berth) == [:sticks_out("jib")]
 }
 
 test "parts are fed from outside, and worked on inside" {

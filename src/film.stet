@@ -75,6 +75,7 @@ fn complaint(hindrance: Hindrance) -> (Text, Text)? {
     :on_bench(part) => ("Still on the bench", part)
     :loose(part) => ("Not fastened", part)
     :not_raised(part) => ("Not raised", part)
+    :sticks_out(part) => ("In the way of the cork", part)
     :still_inside(worker) => ("Still inside", worker)
     :snagged => none  // It has a line of its own.
   }

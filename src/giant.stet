@@ -66,9 +66,7 @@ fn shelve(edit state: State, number: Int, site: Site, raising: tug.Raising, now:
   proved require site.berth.inside.is_empty() and raising.snag is none
 
   // All of it is behind the cork.
-  proved require every _, body in raising.end.pose.layout.bodies {
-    every cell in body { cell.x >= 0 }
-  }
+  proved require raising.end.pose.is_in_bottle()
 
   exhibit = Exhibit {
     title: site.berth.title,

@@ -34,6 +34,13 @@ pub spec fn Pose.is_up(self, name: Str) -> Bool {
   }
 }
 
+// Whether every part is wholly past the mouth. A sail can swing out of it.
+pub spec fn Pose.is_in_bottle(self) -> Bool {
+  every _, body in @layout.bodies {
+    every cell in body { cell.x >= 0 }
+  }
+}
+
 // What a pull on a fastened part has to move next. That's its mast until it's upright, and then a
 // sail until it's set. It's none once the part is all the way up.
 pub fn Pose.next_to_move(self, name: Str) -> Text? {
