@@ -40,6 +40,11 @@ test "a part leaves by any row of the neck that's clear" {
   expect withdraw(move(both, "wedge", Cell(0, 8)), "a").bodies.keys() == ["wedge"]
 }
 
+test "a part is fed by any row of the neck that's clear" {
+  wedged = move(feed(Layout(:flask), "wedge", box(1, 1)), "wedge", Cell(0, 8))
+  expect feed(wedged, "a", box(2, 1)).body("a") == [Cell(28, 7), Cell(29, 7)]
+}
+
 test "a part can go out of the mouth, and back in by another row" {
   // The shelf splits the neck into two lanes, and the plug shuts the lower one's inner end.
   var split = Layout(:flask)
