@@ -83,12 +83,15 @@ fn random_place(edit rng: random.Rng, kind: Bottle) -> Cell {
   Cell(rng.below(7), kind.neck_bottom + rng.below(kind.neck_height()))
 }
 
-fn random_clutter(edit rng: random.Rng, kind: Bottle) -> Layout {
+fn random_shape(edit rng: random.Rng) -> List<Cell> {
   drawings = ["#", "#", "##", "####", "# #", "#. ##", "## .#", "#.# ###", "# # #"]
+  ship.folded_body(hull(drawings[rng.below(drawings.size)]))
+}
+
+fn random_clutter(edit rng: random.Rng, kind: Bottle) -> Layout {
   var clutter = Layout(kind)
   for i in 0..6 {
-    shape = ship.folded_body(hull(drawings[rng.below(drawings.size)]))
-    clutter = feed(clutter, "part{i}", shape) catch _ { continue }
+    clutter = feed(clutter, "part{i}", random_shape(edit rng)) catch _ { continue }
     clutter = move(clutter, "part{i}", random_place(edit rng, kind)) catch _ { continue }
   }
 
@@ -118,5 +121,28 @@ test "a part is moved or withdrawn exactly when a plain search finds a way" (
         expect move(clutter, name, goal) fails Collision { .. }
       }
     }
+  }
+}
+
+test "a part is fed by the highest row with a straight way past the mouth, if there is one" (
+  kind: Bottle,
+  seed: u32,
+) {
+  var rng = random.new(seed)
+  clutter = random_clutter(edit rng, kind)
+  shape = random_shape(edit rng)
+
+  // Where the part would stop in each row, from the floor up, if that's past the mouth.
+  var stops = List<Cell>()
+  for y in 0..kind.height {
+    var x = -9
+    while clutter.collision("new", grid.shifted(shape, Cell(x + 1, y))) is none { x += 1 }
+    if x >= 0 { stops.push(Cell(x, y)) }
+  }
+
+  if stops.last() is some(stop) {
+    expect feed(clutter, "new", shape).body("new") == grid.shifted(shape, stop)
+  } else {
+    expect feed(clutter, "new", shape) fails Collision { .. }
   }
 }
