@@ -23,7 +23,7 @@ The game's `help` pages give the rules of designing, fastening and rigging. Beyo
 - A sail that swings out of the mouth is in the way of the cork, so its ship isn't finished.
 - Nothing falls. A loose part hangs where it's left, and is in the way there. Parts are never turned as they're carried.
 - A part is carried or withdrawn by any clear way, even one that goes out of the mouth and back in by another row.
-- A feed is refused unless the whole part gets past the mouth by sliding straight in.
+- A part is fed by the highest row in which all of it gets past the mouth by sliding straight in, and is refused if there's none.
 - A part has one thread, and a thread has one eye at most. A sail's knot is at the outer end of the lowest of its widest rows.
 - A ship's builders are those who designed or fastened one of its parts, or tied one of its threads, even if they've been dismissed.
 - Workers inside a bottle only hear how its raising ended. Those outside see it played, and typing skips the pauses.

@@ -73,7 +73,7 @@ These stop at the geometry. Where a knot is at a given notch, and how long its r
 ## What's only tested
 - The geometry: each bottle's shape, and which cells a swinging mast or an opening sail fills.
 - Where a knot is, and how much thread it needs. Both are compared with trigonometry at every step of random raisings, in every bottle, with knots at any height and sails of any shape.
-- That a part is carried or withdrawn whenever there's a clear way, which is compared with a plain search.
+- That a part is fed whenever there's a straight way in, and carried or withdrawn whenever there's any clear way. Both are compared with a plain search.
 - That a good rig does rise, that the giant comes when he should, and that a crew's jobs are accepted and recorded under the right names.
 - Signing in, and that a typed password isn't shown, logged or saved.
 - That confirmed work survives crashes and disk faults, and that players can act at the same time.

@@ -4,19 +4,35 @@ import ./bottle { Bottle }
 import ./grid { Cell }
 import ./layout { Collision, Layout }
 
-// Slides a part in under the roof of the neck, as far as it will go. It fails unless all of the
-// part gets past the mouth.
+// Whether `after` is `before` with a new part of this shape, which is wholly past the mouth.
+spec fn is_fed(before: Layout, after: Layout, name: Str, body: [Cell]) -> Bool {
+  after.differs_only_in(before, name)
+    and after.bodies.get(name) is some(fed)
+    and fed.size > 0
+    and grid.is_shifted(body, fed, fed[0].x - body[0].x, fed[0].y - body[0].y)
+    and every cell in fed { cell.x >= 0 }
+}
+
+// Slides a part in by the highest row that lets all of it past the mouth. If there's none, it fails
+// with what stopped it under the roof of the neck.
 pub fn feed(before: Layout, name: Str, body: [Cell]) -> Layout fails Collision {
-  claim if succeeds {
-    result.differs_only_in(before, name)
-      and result.bodies.get(name) is some(fed)
-      and fed.size > 0
-      and grid.is_shifted(body, fed, fed[0].x - body[0].x, fed[0].y - body[0].y)
-      and every cell in fed { cell.x >= 0 }
+  claim if succeeds { is_fed(before, result, name, body) }
+
+  slide_in(before, name, body, before.bottle.neck_top) catch collision {
+    for top in reverse before.bottle.neck_bottom..before.bottle.neck_top {
+      return slide_in(before, name, body, top) catch _ { continue }
+    }
+
+    fail collision
   }
+}
+
+// Slides a part as far as it will go, with its top in the row `top`.
+fn slide_in(before: Layout, name: Str, body: [Cell], top: Int) -> Layout fails Collision {
+  claim if succeeds { is_fed(before, result, name, body) }
 
   var after = copy before
-  start = Cell(-1, before.bottle.neck_top).minus(grid.far_corner(body))
+  start = Cell(-1, top).minus(grid.far_corner(body))
 
   // allow(slow-guard): every step is meant to be checked.
   after.add(name, grid.shifted(body, start))

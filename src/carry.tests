@@ -16,10 +16,11 @@ test "a part as tall as the neck slides to the far end, and a taller one stays o
   }
 }
 
-test "parts queue up until one would stick out of the mouth" {
+test "parts queue up until one would stick out of the mouth, and then it has to fit underneath" {
   first = feed(Layout(:flask), "a", box(24, 1))
   expect grid.corner(feed(first, "b", box(6, 1)).body("b")) == Cell(0, 8)
-  expect feed(first, "b", box(7, 1)) fails Collision { obstacle: :part("a"), .. }
+  expect grid.corner(feed(first, "b", box(7, 3)).body("b")) == Cell(23, 5)
+  expect feed(first, "b", box(7, 4)) fails Collision { obstacle: :part("a"), .. }
 }
 
 test "a part is carried around another, but not into it or the putty" {
