@@ -66,7 +66,8 @@ fn visit(edit state: State, player: Str, number: Int, now: Moment) -> Text {
     fail Refusal("You're inside a bottle. To climb out, type: out")
   }
 
-  _ = state.players.update(player, row => { row.at = number })
+  is_known = state.players.update(player, row => { row.at = number })
+  if not is_known { panic("the gate only admits players who have signed up") }
   views.bottle(state, number, now)
 }
 
