@@ -145,6 +145,20 @@ test "a shutdown doesn't wait for an idle player" {
   })
 }
 
+test "silence ends a connection after five minutes at the gate, and an hour in the yard" {
+  with_server(() => {
+    sign_up("ann")
+    connect("stranger")
+    dozed = "! You've dozed off, so the giant carries you home.\n"
+    for (connection, delay) in [("stranger", 4m), ("ann", 53m)] {
+      wait(delay)  // That's a minute short of its limit.
+      expect listen(connection) == ""
+      wait(2m)
+      expect listen(connection) == dozed
+    }
+  })
+}
+
 test "a player comes back to the ship as they left it" {
   with_server(() => {
     sign_up("ann")
