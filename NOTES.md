@@ -3,8 +3,11 @@
 ## Open questions about the spec
 - **What happens after a tug that doesn't finish the ship?** Here the giant eases the threads back and everything folds the way it rose, so a ship has to go up in one tug.
 - **Is a bare hull a ship?** Here it isn't. The giant also wants a mast and a sail, with every mast upright and every sail set.
-- **Can a part hit a worker, or foul a thread?** Here it can't. The bottle has depth, and workers and threads pass beside the parts.
+- **Can a part hit a worker, or foul a thread?** Here it can't. The bottle has depth, and workers and threads pass beside the parts. Nor does a thread catch on the glass, so one that's led to an eye in the neck cuts the corner of the shoulder.
 - **Is a worker who disconnects out?** Here they stay where they were, so that a dropped line can't get a ship corked early. A crewmate can fetch them out.
+- **Is someone who only feeds or carries parts a builder?** Here they aren't on the plaque, even if they own the ship, though the handbook suggests that one of a crew does the feeding. The alternative is to name everyone who handled a part.
+- **Should the connection be encrypted?** Here it isn't, since the client is plain, so whoever can watch the network can read a password. TLS would need a client such as `openssl s_client`. A password also can't be changed or reset.
+- **How much may one address store?** Here only each account is limited, and an address may open 100 an hour. Every shelved ship and its film stay in memory, so a script could fill the server, which would then refuse everyone's new work. The alternatives are fewer sign-ups, or keeping the shelf on disk.
 
 ## Rules that must always hold
 1. No part passes through glass or another part, on the way in or while it swings upright.
@@ -24,6 +27,7 @@ The game's `help` pages give the rules of designing, fastening and rigging. Beyo
 - Nothing falls. A loose part hangs where it's left, and is in the way there. Parts are never turned as they're carried.
 - A part is carried or withdrawn by any clear way, even one that goes out of the mouth and back in by another row.
 - A part is fed by the highest row in which all of it gets past the mouth by sliding straight in, and is refused if there's none.
+- A part moves by a whole notch or cell, and only if the giant could draw its thread through all of that step. The spans in a raising's captions are those drawn as the step began.
 - A part has one thread, and a thread has one eye at most. A sail's knot is at the outer end of the lowest of its widest rows.
 - A ship's builders are those who designed or fastened one of its parts, or tied one of its threads, even if they've been dismissed.
 - Workers inside a bottle only hear how its raising ended. Those outside see it played, and typing skips the pauses.

@@ -48,7 +48,7 @@ The proofs don't rule out a panic, which saves nothing, and they trust the libra
 **Threads**
 - At every step of a raising, a held thread's route from its knot to the ring, plus what the giant has drawn, is no more than its length as it was rigged. He holds it until its part is up.
 - A part only moves in a step in which a thread has no slack at all. That thread is on the part itself, on its mast, or on one of that mast's sails.
-- A part moves by a notch or a cell at a time, and only if the giant could draw a thread taut again at the end of that step. That's within his reach, and stretches no thread whose knot went the other way.
+- A part only takes a step if the giant could draw a thread taut again at the end of it, within his reach and without stretching a thread whose knot went the other way. He never draws beyond his reach.
 - A mast that rises takes its sails with it, to the notch at which their knots are measured.
 - The ring is in the neck of every bottle, with a clear run to the mouth.
 
@@ -75,6 +75,6 @@ These stop at the geometry. Where a knot is at a given notch, and how long its r
 - Where a knot is, and how much thread it needs. Both are compared with trigonometry at every step of random raisings, in every bottle, with knots at any height and sails of any shape.
 - That a part is fed whenever there's a straight way in, and carried or withdrawn whenever there's any clear way. Both are compared with a plain search.
 - That a good rig does rise, that the giant comes when he should, and that a crew's jobs are accepted and recorded under the right names.
-- Signing in, and that a typed password isn't shown, logged or saved.
+- Signing in, that no other password opens an account, and that a typed password isn't shown, logged or saved.
 - That confirmed work survives crashes and disk faults, and that players can act at the same time.
 - The commands, pictures and news, and the limits on ships, crews and rates.
