@@ -1,13 +1,7 @@
 # Notes
 
 ## Open questions about the spec
-- **What happens after a tug that doesn't finish the ship?** Here the giant eases the threads back and everything folds the way it rose, so a ship has to go up in one tug.
-- **Is a bare hull a ship?** Here it isn't. The giant also wants a mast and a sail, with every mast upright and every sail set.
-- **Can a part hit a worker, or foul a thread?** Here it can't. The bottle has depth, and workers and threads pass beside the parts. Nor does a thread catch on the glass, so one that's led to an eye in the neck cuts the corner of the shoulder.
-- **Is a worker who disconnects out?** Here they stay where they were, so that a dropped line can't get a ship corked early. A crewmate can fetch them out.
-- **Is someone who only feeds or carries parts a builder?** Here they aren't on the plaque, even if they own the ship, though the handbook suggests that one of a crew does the feeding. The alternative is to name everyone who handled a part.
-- **Should the connection be encrypted?** Here it isn't, since the client is plain, so whoever can watch the network can read a password. TLS would need a client such as `openssl s_client`. A password also can't be changed or reset.
-- **How much may one address store?** Here only each account is limited, and an address may open 100 an hour. Every shelved ship and its film stay in memory, so a script could fill the server, which would then refuse everyone's new work. The alternatives are fewer sign-ups, or keeping the shelf on disk.
+None.
 
 ## Rules that must always hold
 1. No part passes through glass or another part, on the way in or while it swings upright.
@@ -22,6 +16,10 @@
 ## Other rules that a player would notice
 The game's `help` pages give the rules of designing, fastening and rigging. Beyond those:
 - The giant passes over a bottle that has no threads. After a tug he also passes over it until its ship changes or its last worker comes out.
+- After a tug that doesn't finish the ship, everything folds the way it rose, so a ship has to go up in one tug.
+- A bare hull isn't a ship. The giant also wants a mast and a sail, with every mast upright and every sail set.
+- Workers and threads pass beside the parts, and foul neither them nor the glass. So a thread that's led to an eye in the neck cuts the corner of the shoulder.
+- A worker who disconnects stays inside, so that a dropped line can't get a ship corked early. A crewmate can fetch them out.
 - A part that's still on the bench counts as unconnected, so it has to be fitted or scrapped.
 - A sail that swings out of the mouth is in the way of the cork, so its ship isn't finished.
 - Nothing falls. A loose part hangs where it's left, and is in the way there. Parts are never turned as they're carried.

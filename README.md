@@ -32,7 +32,9 @@ Connect with any line client, such as `nc 127.0.0.1 4000`, in a window that's 80
     signup ann tar-and-twine
     help example
 
-That lists the commands for the ship above, and `help` has the rest. A refusal begins with `!`, and news with `*`. The connection isn't encrypted, so passwords cross it in the clear.
+That lists the commands for the ship above, and `help` has the rest. A refusal begins with `!`, and news with `*`.
+
+The connection isn't encrypted, since players have to be able to use a plain client, so passwords cross it in the clear. A password can't be changed or reset. Sign-up refuses one that isn't UTF-8, but an older account with such a password stays weak: where it has a byte that isn't UTF-8, any other such byte will do.
 
 The giant draws all the threads in one fist, so the puzzle is in their slack: masts that lie over each other have to rise in the right order, before his arm runs out.
 
