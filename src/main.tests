@@ -31,6 +31,16 @@ fn log_in(connection: Str, player: Str) {
   expect send(connection, "login {player} tar-and-twine").starts_with("Welcome to the yard")
 }
 
+// Cuts the power, starts the server again and logs these players back in.
+fn restart_with(players: [Str]) {
+  power_loss()
+  start([])
+  for player in players {
+    scenarios.close(player)
+    log_in(player, player)
+  }
+}
+
 // Sends each line, and expects that none is refused. Returns the last reply.
 fn play(player: Str, lines: [Str]) -> Text {
   var reply = ""
@@ -415,5 +425,77 @@ test "an abandoned bottle leaves nothing behind, and makes room for another" {
 
     _ = play("ann", ["abandon 1", "begin flask Four"])
     for line in ["look 1", "replay 1"] { expect send("ann", line).starts_with("! ") }
+  })
+}
+
+// ## Who's on the plaque
+
+// Leaves bo inside ann's bottle, with his designs on the bench, and ann and cy outside.
+fn begin_raft() {
+  for player in ["ann", "bo", "cy"] { sign_up(player) }
+  _ = play("ann", ["begin flask Raft", "invite bo", "invite cy"])
+  for player in ["bo", "cy"] { _ = play(player, ["visit 1"]) }
+  _ = play("bo", ["hull k ######", "mast m 4", "sail s left 1 2", "in"])
+}
+
+// ann feeds each part, and bo fastens it. `meanwhile` comes just after she has fed the hull.
+fn build_raft(meanwhile: fn()) {
+  _ = play("ann", ["feed k"])
+  meanwhile()
+  _ = play("bo", ["fasten k 12 0"])
+  _ = play("ann", ["feed m"])
+  _ = play("bo", ["fasten m 14 1"])
+  _ = play("ann", ["feed s"])
+  _ = play("bo", ["fasten s on m", "tie s", "out"])
+}
+
+fn expect_raft_shelved_by(builders: Str) {
+  expect await_tug("ann").ends_with("* The giant shelves \"Raft\", by {builders}. Type: look 1\n")
+  expect send("ann", "look 1").contains("    | Built by {builders}\n")
+}
+
+test "whoever feeds the parts is on the plaque and in the news" {
+  with_server(() => {
+    begin_raft()
+    build_raft(() => {})
+    expect_raft_shelved_by("ann, bo")
+  })
+}
+
+test "a part's last carrier is on the plaque, despite a dismissal and a restart" {
+  with_server(() => {
+    is_carried_again = each(false, true)
+    begin_raft()
+    build_raft(() => {
+      _ = play("cy", ["in", "move k 12 3", "out"])
+      _ = play("ann", ["dismiss cy"])
+      restart_with(["ann", "bo"])
+      if is_carried_again { _ = play("bo", ["move k 12 2"]) }
+    })
+
+    expect_raft_shelved_by(if is_carried_again { "ann, bo" } else { "ann, bo, cy" })
+  })
+}
+
+test "a move that's refused earns no place on the plaque" {
+  with_server(() => {
+    begin_raft()
+    build_raft(() => {
+      _ = play("cy", ["in"])
+      expect send("cy", "move k 0 0").starts_with("! k won't go: it hits the glass")
+      _ = play("cy", ["out"])
+    })
+
+    expect_raft_shelved_by("ann, bo")
+  })
+}
+
+test "withdrawing a part forgets who fed and carried it" {
+  with_server(() => {
+    begin_raft()
+    _ = play("cy", ["feed k", "in", "move k 12 3", "out"])
+    _ = play("bo", ["withdraw k"])
+    build_raft(() => {})
+    expect_raft_shelved_by("ann, bo")
   })
 }
