@@ -59,6 +59,15 @@ spec fn Job.takes_out(self, name: Str, worker: Str) -> Bool {
   }
 }
 
+spec fn Job.earns_credit(self) -> Bool {
+  match self {
+    :make(_, _) | :feed(_) | :move(_, _) => true
+    :fasten(_, _) | :fasten_sail(_, _, _) | :tie(_, _, _, _) => true
+    :scrap(_) | :withdraw(_) | :unfasten(_) | :untie(_) => false
+    :climb_in | :climb_out | :fetch(_) | :invite(_) | :dismiss(_) => false
+  }
+}
+
 pub fn Berth.new(title: Str, kind: Bottle, owner: Str) -> Berth {
   Berth { title, owner, crew: [owner], ship: Ship(kind) }
 }
@@ -78,6 +87,9 @@ pub fn Berth.work(edit self, worker: Str, job: Job) {
   // Only a worker who's inside can fasten or rig a part.
   claim (old @inside).has(worker)
     or (identical(@ship.joints, old @ship.joints) and identical(@ship.threads, old @ship.threads))
+
+  // No work on a part goes without credit.
+  claim if succeeds and job.earns_credit() { @is_builder(worker) }
 
   if not @crew.has(worker) {
     fail Refusal("You aren't in this crew. Ask {@owner} to invite you.")
@@ -194,13 +206,14 @@ fn Berth.part_hindrance(self, name: Str, raised: Pose) -> Hindrance? {
 }
 
 // Everyone who designed or fastened one of the ship's parts, or tied one of its threads.
+spec fn Berth.is_builder(self, name: Str) -> Bool {
+  (any _, part in @ship.parts { part.designer == name })
+    or (any _, joint in @ship.joints.all { joint.by == name })
+    or (any _, tied in @ship.threads { tied.by == name })
+}
+
 pub fn Berth.builders(self) -> List<Text> {
-  claim every name: Text {
-    result.has(name)
-      == ((any _, part in @ship.parts { part.designer == name })
-        or (any _, joint in @ship.joints.all { joint.by == name })
-        or (any _, tied in @ship.threads { tied.by == name }))
-  }
+  claim every name: Text { result.has(name) == @is_builder(name) }
 
   names = @ship.parts.map((_, part) => part.designer)
     + @ship.joints.all.map((_, joint) => joint.by)

@@ -185,3 +185,41 @@ test "whatever a crew does, parts keep their shape, stay apart and hold together
     expect body == grid.shifted(folded, body[0].minus(folded[0]))
   }
 }
+
+type Role = designer | feeder | carrier | fastener | rigger
+
+// Keeps account of who has which role for each part, from nothing but the jobs that were accepted.
+fn note_credit(edit credits: Map<(Text, Role), Text>, worker: Str, job: Job) {
+  match job {
+    :make(part, _) => credits[(part, :designer)] = worker
+    :feed(part) => credits[(part, :feeder)] = worker
+    :move(part, _) => credits[(part, :carrier)] = worker
+    :fasten(part, _) | :fasten_sail(part, _, _) => credits[(part, :fastener)] = worker
+    :tie(part, _, _, _) => credits[(part, :rigger)] = worker
+    :scrap(part) => credits.retain((key, _) => key.0 != part)
+    :withdraw(part) => credits.retain((key, _) => key.0 != part or key.1 == :designer)
+    :unfasten(part) => credits.retain((key, _) => key != (part, :fastener))
+    :untie(part) => credits.retain((key, _) => key != (part, :rigger))
+    :climb_in | :climb_out | :fetch(_) | :invite(_) | :dismiss(_) => {}
+  }
+}
+
+test "whatever a crew does, the builders are those whose work is still in the ship" (seed: u32) {
+  var rng = random.new(seed), credits = Map<(Text, Role), Text>()
+  var berth = Berth("Muddle", Bottle.all[rng.below(3)], "ann")
+  for _ in 0..100 {
+    for job in random_jobs(edit rng, berth.ship) {
+      // A hand is hired for each job, from so many that one's credit seldom hides another's.
+      worker = "hand{rng.below(50)}"
+      berth.work("ann", :invite(worker))
+      if job.place() is :inside { berth.work(worker, :climb_in) }
+      {
+        berth.work(worker, job)
+        note_credit(edit credits, worker, job)
+      } catch _ {}
+
+      berth.work("ann", :dismiss(worker))
+      expect berth.builders() == Set.of(credits.values()).keys().sorted()
+    }
+  }
+}
