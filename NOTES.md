@@ -8,7 +8,7 @@ None.
 2. A thread never stretches.
 3. A slack thread pulls nothing.
 4. A ship is finished only when every part is connected to the hull and all the workers are out.
-5. A finished ship stays on the shelf for good, with the names of those who built it.
+5. A finished ship stays on the shelf for good. Its plaque names exactly its builders, and never changes.
 6. Nobody but its crew can change my ship.
 7. Work that the server has confirmed isn't lost in a crash.
 8. Nothing that the server shows a player gives away a password.
@@ -27,7 +27,9 @@ The game's `help` pages give the rules of designing, fastening and rigging. Beyo
 - A part is fed by the highest row in which all of it gets past the mouth by sliding straight in, and is refused if there's none.
 - A part moves by a whole notch or cell, and only if the giant could draw its thread through all of that step. The spans in a raising's captions are those drawn as the step began.
 - A part has one thread, and a thread has one eye at most. A sail's knot is at the outer end of the lowest of its widest rows.
-- A ship's builders are those who designed or fastened one of its parts, or tied one of its threads, even if they've been dismissed.
+- A ship's builders are those who designed, fed or fastened one of its parts, last carried one by `move`, or tied one of its threads, even if they've been dismissed. Owning it, being in its crew and a refused command earn nothing. The plaque and the news name each once, in alphabetical order.
+- Fastening and unfastening change neither a part's feeder nor its carrier, and withdrawing it forgets both. A part that was in its bottle before those were recorded begins with neither.
+- A `move` to where the part already is counts as carrying it, but doesn't bring the giant back.
 - Workers inside a bottle only hear how its raising ended. Those outside see it played, and typing skips the pauses.
 - A ship has at most 40 parts and a crew of 20. An owner has at most 3 unfinished bottles, and can begin no more once 1,000 of theirs are shelved.
 - A hull section is at most 24 by 6, a mast 16 long on a post of 4, and a sail 10 by 16.

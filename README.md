@@ -60,7 +60,8 @@ These stop at the geometry. Where a knot is at a given notch, and how long its r
 - A tug shelves a ship exactly when nothing snagged, nobody is inside, it has a sail, and every part has a joint, is all the way up and is wholly past the mouth. Any other tug leaves the ship as it was.
 - No change to the yard shelves a ship that has an unconnected part or a worker inside, or takes a bottle away with a worker in it.
 - A worker counts as inside from climbing in until they climb out, are fetched or are dismissed.
-- No change alters or removes a ship on the shelf. Its plaque has just the names that are recorded on its parts, joints and threads.
+- No change alters or removes a ship on the shelf. Its plaque has just the names that are recorded for its parts, joints and threads, each once and in order.
+- Whoever makes, feeds, moves, fastens or ties a part is a builder once that job is done. A part's feeder and carrier are whoever fed it and last moved it. Withdrawing it forgets both, and no other job changes either, nor does one that's refused.
 
 **Players**
 - No command changes a bottle unless its player is in the crew, and only the owner can choose the crew or abandon it. Commands run under the name that the gate admitted.
@@ -76,7 +77,8 @@ These stop at the geometry. Where a knot is at a given notch, and how long its r
 - The geometry: each bottle's shape, and which cells a swinging mast or an opening sail fills.
 - Where a knot is, and how much thread it needs. Both are compared with trigonometry at every step of random raisings, in every bottle, with knots at any height and sails of any shape.
 - That a part is fed whenever there's a straight way in, and carried or withdrawn whenever there's any clear way. Both are compared with a plain search.
-- That a good rig does rise, that the giant comes when he should, and that a crew's jobs are accepted and recorded under the right names.
+- That a good rig does rise, that the giant comes when he should, and that a crew's jobs are accepted.
+- That credit for designing, fastening and tying lasts just as long as the work does. The builders are compared with a ledger of a random crew's jobs.
 - Signing in, that no other password opens an account, and that a typed password isn't shown, logged or saved.
 - That confirmed work survives crashes and disk faults, and that players can act at the same time.
 - The commands, pictures and news, and the limits on ships, crews and rates.

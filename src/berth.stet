@@ -18,8 +18,16 @@ pub type Berth {
   pub readonly crew: List<Text>,
   pub readonly inside: List<Text> = [],
   pub readonly ship: Ship,
+
+  // Who fed each part, and who last carried it by `move`. These are kept beside the ship, since any
+  // change to that brings the giant back, and a move may leave its part where it was.
+  feeders: Map<Text, Text> = Map(),
+  carriers: Map<Text, Text> = Map(),
 }
   claim @crew.has(@owner)
+  // Nobody has credit for handling a part that's no longer in the bottle.
+  claim every part, _ in @feeders { @ship.layout.bodies.has(part) }
+  claim every part, _ in @carriers { @ship.layout.bodies.has(part) }
 
 pub Berth is store.Row
 
@@ -68,6 +76,10 @@ spec fn Job.earns_credit(self) -> Bool {
   }
 }
 
+spec fn Berth.is_handled_by(self, part: Str, feeder: Text?, carrier: Text?) -> Bool {
+  @feeders.get(part) == feeder and @carriers.get(part) == carrier
+}
+
 pub fn Berth.new(title: Str, kind: Bottle, owner: Str) -> Berth {
   Berth { title, owner, crew: [owner], ship: Ship(kind) }
 }
@@ -91,6 +103,18 @@ pub fn Berth.work(edit self, worker: Str, job: Job) {
   // No work on a part goes without credit.
   claim if succeeds and job.earns_credit() { @is_builder(worker) }
 
+  // A part's feeder and carrier only change when it's fed, moved or withdrawn.
+  claim every part: Text {
+    spec feeder = (old @feeders).get(part)
+    spec carrier = (old @carriers).get(part)
+    match job {
+      :feed(fed) if succeeds and fed == part => @is_handled_by(part, worker, carrier)
+      :move(moved, _) if succeeds and moved == part => @is_handled_by(part, feeder, worker)
+      :withdraw(withdrawn) if succeeds and withdrawn == part => @is_handled_by(part, none, none)
+      else => @is_handled_by(part, feeder, carrier)
+    }
+  }
+
   if not @crew.has(worker) {
     fail Refusal("You aren't in this crew. Ask {@owner} to invite you.")
   }
@@ -106,9 +130,19 @@ fn Berth.carry_out(edit self, worker: Str, job: Job) {
   match job {
     :make(part, made) => @ship.make(part, Part { design: made, designer: worker })
     :scrap(part) => @ship.scrap(part)
-    :feed(part) => @ship.feed(part)
-    :withdraw(part) => @ship.withdraw(part)
-    :move(part, to) => @ship.move(part, to)
+    :feed(part) => {
+      @ship.feed(part)
+      @feeders[part] = worker
+    }
+    :withdraw(part) => {
+      @ship.withdraw(part)
+      _ = @feeders.swap_remove(part)
+      _ = @carriers.swap_remove(part)
+    }
+    :move(part, to) => {
+      @ship.move(part, to)
+      @carriers[part] = worker
+    }
     :fasten(part, at) => @ship.fasten(part, at, worker)
     :fasten_sail(part, mast, height) => @ship.fasten_sail(part, mast, height, worker)
     :unfasten(part) => @ship.unfasten(part)
@@ -205,17 +239,22 @@ fn Berth.part_hindrance(self, name: Str, raised: Pose) -> Hindrance? {
   }
 }
 
-// Everyone who designed or fastened one of the ship's parts, or tied one of its threads.
+// A builder designed, fed, last carried or fastened one of the ship's parts, or tied a thread.
 spec fn Berth.is_builder(self, name: Str) -> Bool {
   (any _, part in @ship.parts { part.designer == name })
+    or (any _, feeder in @feeders { feeder == name })
+    or (any _, carrier in @carriers { carrier == name })
     or (any _, joint in @ship.joints.all { joint.by == name })
     or (any _, tied in @ship.threads { tied.by == name })
 }
 
 pub fn Berth.builders(self) -> List<Text> {
   claim every name: Text { result.has(name) == @is_builder(name) }
+  claim every i in 1..result.size { result[i - 1] < result[i] }
 
   names = @ship.parts.map((_, part) => part.designer)
+    + @feeders.values()
+    + @carriers.values()
     + @ship.joints.all.map((_, joint) => joint.by)
     + @ship.threads.map((_, tied) => tied.by)
   Set.of(names).keys().sorted()

@@ -107,16 +107,19 @@ test "a crew stops at 20, and nobody is in it twice" {
   expect berth.work("ann", job) fails Refusal { .. }
 }
 
-test "designing, fastening and rigging each earn a place among the builders" {
+test "designing, carrying, fastening and rigging each earn a place among the builders" {
   var berth = ready_sloop()
   for job in [Job.make("crate", hull("#")), :feed("crate")] { berth.work("ann", job) }
 
   berth.work("di", :climb_in)
-  berth.work("di", :move("crate", Cell(20, 9)))
   expect berth.builders() == ["ann", "bo", "cy"]
 
-  deed =
-    each(Job.make("raft", hull("#")), :fasten("crate", Cell(12, 1)), :tie("main", none, none, 0))
+  deed = each(
+    Job.make("raft", hull("#")),
+    :move("crate", Cell(20, 9)),
+    :fasten("crate", Cell(12, 1)),
+    :tie("main", none, none, 0),
+  )
   berth.work("di", deed)
   expect berth.builders() == ["ann", "bo", "cy", "di"]
 }

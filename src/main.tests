@@ -499,3 +499,16 @@ test "withdrawing a part forgets who fed and carried it" {
     expect_raft_shelved_by("ann, bo")
   })
 }
+
+test "a move that leaves a part where it was doesn't bring the giant back" {
+  with_server(() => {
+    for player in ["ann", "bo"] { sign_up(player) }
+    rig_sloop("ann")
+    _ = play("ann", ["invite bo", "hull crate #", "out", "feed crate", "in", "move crate 26 0"])
+    _ = play("bo", ["visit 1", "in"])
+    expect await_tug("bo").contains("Not fastened: crate")
+
+    _ = play("bo", ["move crate 26 0"])
+    expect await_tug("bo") == ""
+  })
+}
