@@ -5,7 +5,7 @@ import server/scenarios { checkpoint, power_loss, send_sigterm, start, wait, wri
 with scenarios
 
 fn with_server(scenario: fn()) {
-  scenarios.run(main, settings: ["--listen", "127.0.0.1:8090"], scenario)
+  scenarios.run(main, settings: ["--listen", "0.0.0.0:8090"], scenario)
 }
 
 // Sends a line on the named connection, which stays open, and returns the reply.
@@ -510,5 +510,68 @@ test "a move that leaves a part where it was doesn't bring the giant back" {
 
     _ = play("bo", ["move crate 26 0"])
     expect await_tug("bo") == ""
+  })
+}
+
+// ## An address's allowance of bottles
+
+const no_more_bottles = "! The giant has handed out enough bottles to your address for now.\n"
+
+// Logs in on a new connection from another machine, sends a line, and returns all that comes back.
+fn send_from(machine: Str, player: Str, line: Str) -> Text {
+  server = scenarios.main_host().address()
+  session = "login {player} tar-and-twine\n{line}\nquit\n"
+  var heard = List<u8>()
+  _ = scenarios.host(machine).run_function(() => {
+    scenarios.exchange(8090, session, 5000, 0, edit heard, server)
+  })
+
+  heard.utf8_lossy()
+}
+
+// The commands are sent together, so that no time passes between them.
+fn begin_and_abandon(player: Str, first: Int, last: Int) {
+  var lines = ""
+  for number in first..=last { lines.add("begin flask Tub\nabandon {number}\n") }
+  end = "rinses out bottle {last}.\n"
+  reply = scenarios.write_bytes_until(player, lines, 5s, so_far => so_far.bytes().ends_with(end))
+  expect reply.bytes().ends_with(end)
+}
+
+test "an address's accounts and connections share 100 bottles, and then one every 36 seconds" {
+  with_server(() => {
+    for player in ["ann", "bo"] { sign_up(player) }
+    begin_and_abandon("ann", 1, 50)
+    begin_and_abandon("bo", 51, 100)
+    sign_up("cy")
+    log_in("again", "cy")
+    for connection in ["cy", "again"] {
+      expect send(connection, "begin flask Late") == no_more_bottles
+    }
+
+    expect send_from("far", "ann", "begin flask Far").contains("Bottle 101: \"Far\"")
+    wait(34s)
+    expect send("cy", "begin flask Late").ends_with(no_more_bottles)
+    wait(2s)
+    expect send("cy", "begin flask Late").starts_with("Bottle 102: \"Late\"")
+    expect send("cy", "begin flask Later") == no_more_bottles
+  })
+}
+
+test "a malformed begin is free, and an address with no bottles left can still finish a ship" {
+  with_server(() => {
+    sign_up("ann")
+    for _ in 0..5 {
+      expect send("ann", "begin teacup X")
+        == "! The giant's bottles are: flask, magnum, demijohn.\n"
+    }
+
+    begin_and_abandon("ann", 1, 99)
+    expect send("ann", "begin flask Raft").starts_with("Bottle 100:")
+    expect send("ann", "begin flask X") == no_more_bottles
+
+    _ = play("ann", ["hull k ######", "mast m 4", "sail s left 1 2", "feed k", "feed m", "feed s"])
+    _ = play("ann", ["in", "fasten k 12 0", "fasten m 14 1", "fasten s on m", "tie s", "out"])
+    expect await_tug("ann").ends_with("* The giant shelves \"Raft\", by ann. Type: look 100\n")
   })
 }
