@@ -31,6 +31,13 @@ pub fn run(edit state: State, player: Str, action: Action, now: Moment) -> Text 
     }
   }
 
+  // Only `begin` brings a bottle into the yard, and only one, so limiting that limits the shelf.
+  claim every number: Int {
+    if (old state).sites.row(number) is none and state.sites.row(number) is not none {
+      action is :begin(_, _) and number == (old state).bottles_begun + 1
+    }
+  }
+
   match action {
     :begin(kind, title) => begin(edit state, player, kind, title, now)
     :visit(number) => visit(edit state, player, number, now)

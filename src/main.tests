@@ -1,4 +1,5 @@
 // These tests run the real main on a simulated network, disk and clock.
+import random
 import tasks
 import server/scenarios { checkpoint, power_loss, send_sigterm, start, wait, write_bytes }
 
@@ -573,5 +574,42 @@ test "a malformed begin is free, and an address with no bottles left can still f
     _ = play("ann", ["hull k ######", "mast m 4", "sail s left 1 2", "feed k", "feed m", "feed s"])
     _ = play("ann", ["in", "fasten k 12 0", "fasten m 14 1", "fasten s on m", "tie s", "out"])
     expect await_tug("ann").ends_with("* The giant shelves \"Raft\", by ann. Type: look 100\n")
+  })
+}
+
+test "whoever asks, and whenever, each address gets just its own allowance" (seed: u32) {
+  set_time_limit(120s)
+  with_server(() => {
+    players = ["ann", "bo", "cy", "di"]
+    for player in players { sign_up(player) }
+
+    var rng = random.new(seed), allowances = [100, 100]
+    for turn in 0..12 {
+      refills = if rng.below(12) == 0 { 101 } else { rng.below(3) }
+      wait(36s * refills, jumps: 1)
+      for edit allowance in allowances { allowance = min(allowance + refills, 100) }
+
+      // Most of these are past their owner's three bottles, and count all the same.
+      address = rng.below(2)
+      tries = 1 + rng.below(70)
+      heard = send_from("home{address}", players[turn % 4], "begin flask Tub\n".repeat(tries))
+      granted = min(tries, allowances[address])
+      expect heard.count("\nBottle ") + heard.count("! You have 3 bottles already.") == granted
+      expect heard.count(no_more_bottles) == tries - granted
+      allowances[address] -= granted
+    }
+  })
+}
+
+test "of three who ask for an address's last bottle at once, only one gets it" {
+  with_server(() => {
+    for player in ["ann", "bo", "cy", "di"] { sign_up(player) }
+    _ = send("di", "begin flask Tub\n".repeat(99))
+    replies = simulate(only: [], () => {
+      tasks.map(["ann", "bo", "cy"], player => send(player, "begin flask Last"))
+    })
+
+    expect replies.count(reply => reply.contains("Bottle 4: \"Last\"")) == 1
+    expect replies.count(reply => reply.contains(no_more_bottles)) == 2
   })
 }
