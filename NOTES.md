@@ -12,6 +12,7 @@ None.
 6. Nobody but its crew can change my ship.
 7. Work that the server has confirmed isn't lost in a crash.
 8. Nothing that the server shows a player gives away a password.
+9. An address can't begin bottles faster by using more accounts or connections.
 
 ## Other rules that a player would notice
 The game's `help` pages give the rules of designing, fastening and rigging. Beyond those:
@@ -34,6 +35,8 @@ The game's `help` pages give the rules of designing, fastening and rigging. Beyo
 - A ship has at most 40 parts and a crew of 20. An owner has at most 3 unfinished bottles, and can begin no more once 1,000 of theirs are shelved.
 - A hull section is at most 24 by 6, a mast 16 long on a post of 4, and a sail 10 by 16.
 - A player may send 5 commands a second, after a burst of 250, in lines of up to 512 bytes. An address may try 100 sign-ups an hour.
+- Every well-formed `begin` within an address's allowance counts, even if it's then refused, and abandoning a bottle gives nothing back. One past the allowance changes nothing and uses no bottle number. A line that's turned away for coming too fast isn't read, so it doesn't count.
+- A restart renews an address's allowances, and an IPv6 /48 counts as one address.
 - A password is one word of 8 characters or more, in UTF-8, and can't be a common one.
 - At the gate, a line of over 256 bytes, a wrong password or an unknown command closes the connection. So do five silent minutes there, or a silent hour in the yard.
 - News isn't kept for players who are away, or who fall 1,000 notices behind.

@@ -38,6 +38,9 @@ The connection isn't encrypted, since players have to be able to use a plain cli
 
 The giant draws all the threads in one fist, so the puzzle is in their slack: masts that lie over each other have to rise in the right order, before his arm runs out.
 
+## Memory and limits
+The yard and the shelf are held in memory, as well as saved on disk. A small ship on the shelf takes about 8 KB with its film, and one of 40 parts about 15 KB. So an address may only try to begin 100 bottles an hour, over all of its accounts and connections: 100 at once, and then one more every 36 seconds. That slows the shelf's growth, but doesn't cap it.
+
 ## What's proved
 The proofs don't rule out a panic, which saves nothing, and they trust the library's store.
 
@@ -66,6 +69,7 @@ These stop at the geometry. Where a knot is at a given notch, and how long its r
 **Players**
 - No command changes a bottle unless its player is in the crew, and only the owner can choose the crew or abandon it. Commands run under the name that the gate admitted.
 - Only a command, a sign-up or the giant changes the yard. A sign-up touches no bottle, and is refused if the name is taken.
+- The only command that brings a bottle into the yard is `begin`, and it brings one at most. How often an address may use it is only tested.
 - An action is confirmed only once the store has reported it saved.
 - The reply or refusal that's worked out for a query or an action doesn't depend on anyone's stored password, and nor does the news or the bottle that an action leaves. That doesn't cover the gate, the code that sends replies, or timing.
 

@@ -23,6 +23,9 @@ const never_woken = tasks.Notify.new()
 // The burst is large enough to paste the commands for a whole ship.
 const commands = rate.Rate { name: "commands", n: 5, burst: 250 }
 
+// Shelved ships stay in memory, so this keeps one address from filling it by using many accounts.
+const bottles = rate.Rate { name: "bottles", n: 100, per: 1h, burst: 100 }
+
 pub const options: listener.Options = listener.Options {
   idle_timeout: 5m,
   request_read_timeout: 2m,
@@ -38,6 +41,7 @@ pub fn handle_connection(edit connection: listener.Connection) {
     any gate.admit returned admitted { admitted == name }
   }
 
+  address = "{connection.source()}"
   player = gate.admit(edit connection) else return
   connection.send("Welcome to the yard, {player}.\n{help.first_steps}")
   connection.idle_timeout = 1h
@@ -48,7 +52,7 @@ pub fn handle_connection(edit connection: listener.Connection) {
     }
 
     line = next_line(edit connection, seen) else continue
-    reply = respond(player, line) catch refusal { ["! {refusal.reason}\n"] }
+    reply = respond(player, address, line) catch refusal { ["! {refusal.reason}\n"] }
     pieces = reply else return connection.send("Fair winds.\n")
     send_paced(edit connection, pieces)
   }
@@ -100,11 +104,17 @@ fn next_line(edit connection: listener.Connection, seen: Int) -> Text? {
 }
 
 // Returns none if the player quits.
-fn respond(player: Str, line: Str) -> List<Text>? {
+fn respond(player: Str, address: Str, line: Str) -> List<Text>? {
   if not rate.spend(commands, player, 1) { fail Refusal("Steady on. Try that again in a moment.") }
   match command.parse(line) {
     :ask(query) => views.answer(database.state(), player, query, Clock.now())
-    :act(action) => [act(player, action)]
+    :act(action) => {
+      if action is :begin(_, _) and not rate.spend(bottles, address, 1) {
+        fail Refusal("The giant has handed out enough bottles to your address for now.")
+      }
+
+      [act(player, action)]
+    }
     :quit => none
   }
 }

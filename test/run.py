@@ -1,6 +1,7 @@
 #!/usr/bin/env python3
 """Builds a ship with the most parts allowed on the real server, in front of a crowd, and checks
-that it's still on the shelf after a kill. The test runner sets PROGRAM and PORT."""
+that it's still on the shelf after a kill. Then uses up one address's allowance of bottles.
+The test runner sets PROGRAM and PORT."""
 import os
 import socket
 import subprocess
@@ -9,17 +10,19 @@ PORT = int(os.environ["PORT"])
 CROWD = 50
 
 
-def start_server():
-    command = [os.environ["PROGRAM"], "--listen", f"127.0.0.1:{PORT}"]
+def start_server(*options):
+    command = [os.environ["PROGRAM"], "--listen", f"127.0.0.1:{PORT}", *options]
     server = subprocess.Popen(command, stdout=subprocess.PIPE)
     assert server.stdout.readline().startswith(b"listening on")
     return server
 
 
 class Player:
-    def __init__(self, verb, name):
+    def __init__(self, verb, name, address="127.0.0.1"):
         self.name = name
-        self.socket = socket.create_connection(("127.0.0.1", PORT), timeout=60)
+        self.socket = socket.create_connection(
+            ("127.0.0.1", PORT), timeout=60, source_address=(address, 0)
+        )
         self.lines = self.socket.makefile()
         self.send(f"{verb} {name} tar-and-twine")
         self.read_until("Welcome")
@@ -79,5 +82,23 @@ try:
     server.terminate()
     ann.read_until("! The yard is closing.")
     assert server.wait(10) == 0
+finally:
+    server.kill()
+
+server = start_server("--data", "second-yard")
+try:
+    for name, numbers in [("ann", range(1, 51)), ("bo", range(51, 101))]:
+        player = Player("signup", name)
+        for number in numbers:
+            player.send(f"begin flask Tub\r\nabandon {number}")
+            player.read_until(f"The giant sighs, and rinses out bottle {number}.")
+
+    for cy in [Player("signup", "cy"), Player("login", "cy")]:
+        cy.send("begin flask Late")
+        cy.read_until("! The giant has handed out enough bottles to your address for now.\n")
+
+    ann = Player("login", "ann", address="127.0.0.2")
+    ann.send("begin flask Far")
+    ann.read_until('Bottle 101: "Far"')
 finally:
     server.kill()
