@@ -13,6 +13,7 @@ None.
 7. Work that the server has confirmed isn't lost in a crash.
 8. Nothing that the server shows a player gives away a password.
 9. An address can't begin bottles faster by using more accounts or connections.
+10. No command in the yard changes anyone's stored password.
 
 ## Other rules that a player would notice
 The game's `help` pages give the rules of designing, fastening and rigging. Beyond those:

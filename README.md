@@ -69,13 +69,14 @@ These stop at the geometry. Where a knot is at a given notch, and how long its r
 **Players**
 - No command changes a bottle unless its player is in the crew, and only the owner can choose the crew or abandon it. Commands run under the name that the gate admitted.
 - Only a command, a sign-up or the giant changes the yard. A sign-up touches no bottle, and is refused if the name is taken.
+- No change to the yard alters anyone's stored password, or removes an account.
 - The only command that brings a bottle into the yard is `begin`, and it brings one at most. How often an address may use it is only tested.
 - An action is confirmed only once the store has reported it saved.
 - The reply or refusal that's worked out for a query or an action doesn't depend on anyone's stored password, and nor does the news or the bottle that an action leaves. That doesn't cover the gate, the code that sends replies, or timing.
 
 ## What's checked as it runs
 - A part enters and leaves in the open air, and moves at most one cell at a time, so it can't jump through anything. It's proved that each change to a layout keeps to this, but only because a step that didn't would panic.
-- The rules of the shelf are checked again at every change, and a ship's rules when it's loaded.
+- The rules of the shelf and of passwords are checked again at every change, and a ship's rules when it's loaded.
 
 ## What's only tested
 - The geometry: each bottle's shape, and which cells a swinging mast or an opening sail fills.

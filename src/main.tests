@@ -98,6 +98,18 @@ test "a password opens only its own name, and is never shown, logged or saved" {
   })
 }
 
+test "a password is the same after work in the yard, and after a restart" {
+  with_server(() => {
+    sign_up("ann")
+    _ = play("ann", ["begin flask Raft", "abandon 1", "quit"])
+    if each(false, true) { restart_with([]) }
+
+    log_in("back", "ann")
+    connect("thief")
+    expect send("thief", "login ann another-secret") == "! Wrong name or password.\n"
+  })
+}
+
 // Signs up or logs in as ann on a new connection, with a password that needn't be UTF-8.
 fn at_gate(connection: Str, verb: Str, password: [u8]) -> Text {
   connect(connection)

@@ -81,6 +81,13 @@ pub State is saved_state.Stored {
     kept_nobody_is_lost =
       tx.keeps_rule("no bottle leaves the yard with a worker in it", nobody_is_lost)
     proved require kept_nobody_is_lost
+
+    passwords_are_kept = after.players.all_changes(before.players, (_, was, player) => {
+      was is none or player?.password_hash == was?.password_hash
+    })
+
+    kept_passwords = tx.keeps_rule("a password is never changed or removed", passwords_are_kept)
+    proved require kept_passwords
   }
 }
 

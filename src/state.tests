@@ -14,9 +14,11 @@ fn minnow(builders: List<Text> = ["ann", "bo", "cy"]) -> Exhibit {
   }
 }
 
-// Whether the rules allow an edit, in a yard that has ship 1 on the shelf and this in bottle 2.
+// Whether the rules allow an edit, in a yard that has ann, ship 1 on the shelf and this in
+// bottle 2.
 fn is_allowed(berth: Berth, make_edit: fn(edit State)) -> Bool {
   var before = State {}
+  before.players.insert("ann", Player { password_hash: "tar" })
   before.shelf.insert(1, minnow())
   before.sites.insert(2, Site { berth })
   var after = copy before, tx = saved_state.fake_tx("", Moment.epoch())
@@ -59,4 +61,17 @@ test "a ship with a worker inside can't be abandoned or shelved" {
   berth.work("di", :climb_in)
   expect not is_allowed(berth, state => state.sites.remove(2))
   expect not is_allowed(berth, state => shelve(edit state))
+}
+
+test "a player can sign up and walk about, but their password can't be changed or removed" {
+  berth = ready_sloop()
+  expect is_allowed(berth, state => state.players.insert("bo", Player { password_hash: "twine" }))
+  expect is_allowed(berth, state => state.players.put("ann", Player {
+    password_hash: "tar",
+    at: 2,
+  }))
+
+  changed = Player { password_hash: each("", "twine") }
+  expect not is_allowed(berth, state => state.players.put("ann", changed))
+  expect not is_allowed(berth, state => state.players.remove("ann"))
 }
