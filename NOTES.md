@@ -14,6 +14,7 @@ None.
 8. Nothing that the server shows a player gives away a password.
 9. An address can't begin bottles faster by using more accounts or connections.
 10. No command in the yard changes anyone's stored password.
+11. A bottle's film changes only when the giant tugs that bottle, or its owner abandons it. So a shelved ship's film is kept for good.
 
 ## Other rules that a player would notice
 The game's `help` pages give the rules of designing, fastening and rigging. Beyond those:

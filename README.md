@@ -65,6 +65,7 @@ These stop at the geometry. Where a knot is at a given notch, and how long its r
 - A worker counts as inside from climbing in until they climb out, are fetched or are dismissed.
 - No change alters or removes a ship on the shelf. Its plaque has just the names that are recorded for its parts, joints and threads, each once and in order.
 - Whoever makes, feeds, moves, fastens or ties a part is a builder once that job is done. A part's feeder and carrier are whoever fed it and last moved it. Withdrawing it forgets both, and no other job changes either, nor does one that's refused.
+- A bottle's film changes only when the giant tugs that bottle or its owner abandons it, and so only while it's unfinished. That a shelved ship's number isn't given to a new bottle is only tested.
 
 **Players**
 - No command changes a bottle unless its player is in the crew, and only the owner can choose the crew or abandon it. Commands run under the name that the gate admitted.
@@ -76,7 +77,7 @@ These stop at the geometry. Where a knot is at a given notch, and how long its r
 
 ## What's checked as it runs
 - A part enters and leaves in the open air, and moves at most one cell at a time, so it can't jump through anything. It's proved that each change to a layout keeps to this, but only because a step that didn't would panic.
-- The rules of the shelf and of passwords are checked again at every change, and a ship's rules when it's loaded.
+- The rules of the shelf, passwords and films are checked again at every change, and a ship's rules when it's loaded.
 
 ## What's only tested
 - The geometry: each bottle's shape, and which cells a swinging mast or an opening sail fills.

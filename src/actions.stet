@@ -38,6 +38,14 @@ pub fn run(edit state: State, player: Str, action: Action, now: Moment) -> Text 
     }
   }
 
+  // No command touches a film, except that an owner who abandons a bottle loses that one's.
+  claim every number: Int {
+    state.films.row(number) == (old state).films.row(number)
+      or (action == :abandon(number)
+        and (old state).sites.row(number)?.berth.owner == player
+        and state.films.row(number) is none)
+  }
+
   match action {
     :begin(kind, title) => begin(edit state, player, kind, title, now)
     :visit(number) => visit(edit state, player, number, now)

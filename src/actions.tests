@@ -1,3 +1,5 @@
+import ./command
+import ./film { Film }
 import ./state { Exhibit, Player }
 
 fn yard_with_ann() -> State {
@@ -37,4 +39,28 @@ test "an owner can begin no more ships once 1,000 of theirs are shelved" {
   ann_does(edit state, :begin(:flask, "Sprat"))
   state.shelf.insert(1000, exhibit)
   expect ann_does(edit state, :begin(:flask, "Herring")) fails Refusal { .. }
+}
+
+test "no command changes a password, or any film but that of the bottle that it abandons" {
+  var state = State {}
+  players = ["ann", "bo"]
+  for name in players {
+    state.players.insert(name, Player { password_hash: "{name}'s" })
+  }
+
+  for (number, owner) in [(1, "ann"), (2, "ann"), (3, "bo")] {
+    _ = run(edit state, owner, :begin(:flask, "Tub"), Moment.epoch())
+    state.films.insert(number, Film { frames: [], verdict: "film {number}" })
+  }
+
+  lines = "begin flask Raft,visit 2,say Ahoy,invite bo,dismiss bo,hull k ######,mast m 4,"
+    + "sail s left 1 2,feed k,feed m,feed s,in,move k 12 3,fasten k 12 0,fasten m 14 1,"
+    + "fasten s on m,tie s,untie s,unfasten s,withdraw s,scrap s,out,in,fetch ann,abandon 2"
+  for line in lines.split(',') {
+    :act(action) = command.parse(line) else panic("each of these is an action")
+    ann_does(edit state, action)
+    expect players.all(name => state.players.get(name)?.password_hash == "{name}'s")
+    expect state.films.all().values().map(kept => kept.verdict).join(", ")
+      == if line == "abandon 2" { "film 1, film 3" } else { "film 1, film 2, film 3" }
+  }
 }

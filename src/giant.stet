@@ -35,8 +35,9 @@ pub fn tug_bottle(edit state: State, number: Int, now: Moment) {
     }
   }
 
-  // He touches no other bottle.
+  // He touches no other bottle, or its film.
   claim state.sites.differs_only_at(old state.sites, number)
+  claim state.films.differs_only_at(old state.films, number)
 
   var site = state.sites.get(number) else panic("a bottle that's due is in the yard")
   site.tug_at = none

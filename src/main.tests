@@ -526,6 +526,23 @@ test "a move that leaves a part where it was doesn't bring the giant back" {
   })
 }
 
+// ## Films
+
+test "a shelved ship's film outlasts the next bottle, and a restart" {
+  with_server(() => {
+    begin_raft()
+    build_raft(() => {})
+    expect_raft_shelved_by("ann, bo")
+    film = send("ann", "replay 1") + await_tug("ann")
+    expect film.contains("m creaks halfway up") and film.ends_with("pushes the cork home.\n")
+
+    _ = play("cy", ["begin flask Tub", "abandon 2"])
+    _ = listen("ann")
+    if each(false, true) { restart_with(["ann"]) }
+    expect send("ann", "replay 1") + await_tug("ann") == film
+  })
+}
+
 // ## An address's allowance of bottles
 // Every simulated client has the same address, so test/run.py tries a second one.
 

@@ -88,6 +88,18 @@ pub State is saved_state.Stored {
 
     kept_passwords = tx.keeps_rule("a password is never changed or removed", passwords_are_kept)
     proved require kept_passwords
+
+    films_are_kept = after.films.all_changes(before.films, (number, _, film) => {
+      was = before.sites.get(number) else return false
+      if after.sites.get(number) is some(site) { return film is not none and site.tugs > was.tugs }
+
+      // The bottle has left the yard, and has a film only if that was for the shelf.
+      (film is not none) == (after.shelf.has(number) and not before.shelf.has(number))
+    })
+
+    kept_films =
+      tx.keeps_rule("a film only changes when its bottle is tugged or abandoned", films_are_kept)
+    proved require kept_films
   }
 }
 

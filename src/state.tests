@@ -14,13 +14,17 @@ fn minnow(builders: List<Text> = ["ann", "bo", "cy"]) -> Exhibit {
   }
 }
 
+fn film_of(verdict: Str) -> Film { Film { frames: [], verdict } }
+
 // Whether the rules allow an edit, in a yard that has ann, ship 1 on the shelf and this in
-// bottle 2.
+// bottle 2. Both have a film.
 fn is_allowed(berth: Berth, make_edit: fn(edit State)) -> Bool {
   var before = State {}
   before.players.insert("ann", Player { password_hash: "tar" })
   before.shelf.insert(1, minnow())
   before.sites.insert(2, Site { berth })
+  for number in 1..=2 { before.films.insert(number, film_of("old")) }
+
   var after = copy before, tx = saved_state.fake_tx("", Moment.epoch())
   make_edit(edit after)
   saved_state.run_rules(before, after, edit tx)
@@ -74,4 +78,19 @@ test "a player can sign up and walk about, but their password can't be changed o
   changed = Player { password_hash: each("", "twine") }
   expect not is_allowed(berth, state => state.players.put("ann", changed))
   expect not is_allowed(berth, state => state.players.remove("ann"))
+}
+
+test "a film can only be replaced by a tug at its bottle, or removed along with that bottle" {
+  number = each(1, 2, 3)
+  fate = each("left", "tugged", "shelved", "abandoned")
+  is_removed = number != 3 and each(false, true)
+  allowed = is_allowed(ready_sloop(), state => {
+    if fate == "tugged" { state.sites.put(2, Site { berth: ready_sloop(), tugs: 1 }) }
+    if fate == "shelved" { shelve(edit state) }
+    if fate == "abandoned" { state.sites.remove(2) }
+    if is_removed { state.films.remove(number) } else { state.films.put(number, film_of("new")) }
+  })
+
+  has_cause = if is_removed { fate == "abandoned" } else { fate is "tugged" | "shelved" }
+  expect allowed == (number == 2 and has_cause)
 }
