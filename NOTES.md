@@ -15,10 +15,18 @@ None.
 9. An address can't begin bottles faster by using more accounts or connections.
 10. No command in the yard changes anyone's stored password.
 11. A bottle's film changes only when the giant tugs that bottle, or its owner abandons it. So a shelved ship's film is kept for good.
+12. A trial changes nothing in the yard.
+13. A full trial says that the giant would shelve the ship exactly when he would, with those slacks tied and nothing else changed.
+14. A held bottle is never tugged or shelved.
 
 ## Other rules that a player would notice
-The game's `help` pages give the rules of designing, fastening and rigging. Beyond those:
-- The giant passes over a bottle that has no threads. After a tug he also passes over it until its ship changes or its last worker comes out.
+The game's `help` pages give the rules of designing, fastening, rigging, trying and holding. Beyond those:
+- The giant passes over a bottle that has no threads, or that's held, even if he was already due. After a tug he also passes over it until its ship changes, its last worker comes out or its last hold goes.
+- A hold lasts until its holder or the owner releases it, or its holder is dismissed. Whoever releases it has to be at that bottle. A held bottle can still be worked on and abandoned.
+- A dismissal that lifts a hold is told only as a dismissal.
+- A trial leaves no film, isn't counted as a tug, and neither brings the giant nor delays him. Only the player who asked hears of it.
+- A trial that its SPANS stops has the caption "everything stops", as a raising does at the end of the giant's arm. If a part snags in a step that began within SPANS, the trial tells that snag.
+- A trial refuses a line that's wrong first, then a player who isn't at an unfinished bottle, then a ship without threads, and then the first named part without one, even if there's no such part.
 - After a tug that doesn't finish the ship, everything folds the way it rose, so a ship has to go up in one tug.
 - A bare hull isn't a ship. The giant also wants a mast and a sail, with every mast upright and every sail set.
 - Workers and threads pass beside the parts, and foul neither them nor the glass. So a thread that's led to an eye in the neck cuts the corner of the shoulder.
@@ -30,7 +38,7 @@ The game's `help` pages give the rules of designing, fastening and rigging. Beyo
 - A part is fed by the highest row in which all of it gets past the mouth by sliding straight in, and is refused if there's none.
 - A part moves by a whole notch or cell, and only if the giant could draw its thread through all of that step. The spans in a raising's captions are those drawn as the step began.
 - A part has one thread, and a thread has one eye at most. A sail's knot is at the outer end of the lowest of its widest rows.
-- A ship's builders are those who designed, fed or fastened one of its parts, last carried one by `move`, or tied one of its threads, even if they've been dismissed. Owning it, being in its crew and a refused command earn nothing. The plaque and the news name each once, in alphabetical order.
+- A ship's builders are those who designed, fed or fastened one of its parts, last carried one by `move`, or tied one of its threads, even if they've been dismissed. Owning it, being in its crew, trying, holding, releasing and a refused command earn nothing. The plaque and the news name each once, in alphabetical order.
 - Fastening and unfastening change neither a part's feeder nor its carrier, and withdrawing it forgets both. A part that was in its bottle before those were recorded begins with neither.
 - A `move` to where the part already is counts as carrying it, but doesn't bring the giant back.
 - Workers inside a bottle only hear how its raising ended. Those outside see it played, and typing skips the pauses.
