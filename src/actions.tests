@@ -55,7 +55,8 @@ test "no command changes a password, or any film but that of the bottle that it 
 
   lines = "begin flask Raft,visit 2,say Ahoy,invite bo,dismiss bo,hull k ######,mast m 4,"
     + "sail s left 1 2,feed k,feed m,feed s,in,move k 12 3,fasten k 12 0,fasten m 14 1,"
-    + "fasten s on m,tie s,untie s,unfasten s,withdraw s,scrap s,out,in,fetch ann,abandon 2"
+    + "fasten s on m,tie s,untie s,unfasten s,withdraw s,scrap s,out,in,fetch ann,"
+    + "hold,release,hold,abandon 2"
   for line in lines.split(',') {
     :act(action) = command.parse(line) else panic("each of these is an action")
     ann_does(edit state, action)

@@ -1,5 +1,5 @@
-// One bottle in the yard: its ship, its crew and who's inside. This decides who may do what, and
-// when a ship is finished.
+// One bottle in the yard: its ship, its crew, who's inside and who holds the giant back. This
+// decides who may do what, and when a ship is finished.
 import server/store
 import ./bottle { Bottle }
 import ./design { Design }
@@ -17,6 +17,7 @@ pub type Berth {
   pub readonly owner: Text,
   pub readonly crew: List<Text>,
   pub readonly inside: List<Text> = [],
+  pub readonly holders: List<Text> = [],
   pub readonly ship: Ship,
 
   // Who fed each part, and who last carried it by `move`. These are kept beside the ship, since any
@@ -47,6 +48,8 @@ pub type Job =
   | fetch(worker: Text)
   | invite(player: Text)
   | dismiss(player: Text)
+  | hold
+  | release(holder: Text?)  // With no name, it's the worker's own hold.
 
 type Place = inside | outside | either
 
@@ -56,6 +59,7 @@ fn Job.place(self) -> Place {
     :move(_, _) | :fasten(_, _) | :fasten_sail(_, _, _) | :unfasten(_) => :inside
     :tie(_, _, _, _) | :untie(_) | :climb_out => :inside
     :make(_, _) | :scrap(_) | :withdraw(_) | :fetch(_) | :invite(_) | :dismiss(_) => :either
+    :hold | :release(_) => :either
   }
 }
 
@@ -72,7 +76,7 @@ spec fn Job.earns_credit(self) -> Bool {
     :make(_, _) | :feed(_) | :move(_, _) => true
     :fasten(_, _) | :fasten_sail(_, _, _) | :tie(_, _, _, _) => true
     :scrap(_) | :withdraw(_) | :unfasten(_) | :untie(_) => false
-    :climb_in | :climb_out | :fetch(_) | :invite(_) | :dismiss(_) => false
+    :climb_in | :climb_out | :fetch(_) | :invite(_) | :dismiss(_) | :hold | :release(_) => false
   }
 }
 
@@ -156,6 +160,8 @@ fn Berth.carry_out(edit self, worker: Str, job: Job) {
     }
     :invite(player) => @invite(worker, player)
     :dismiss(player) => @dismiss(worker, player)
+    :hold => @hold(worker)
+    :release(holder) => @release(worker, holder else worker)
   }
 }
 
@@ -178,7 +184,21 @@ fn Berth.dismiss(edit self, by: Str, player: Str) {
   at = @crew.find(player) else fail Refusal("{player} isn't in the crew.")
   _ = @crew.remove(at)
   @inside.retain(name => name != player)
+  @holders.retain(name => name != player)
 }
+
+fn Berth.hold(edit self, holder: Str) {
+  if @holders.has(holder) { fail Refusal("You're holding the giant back already.") }
+  @holders.push(holder)
+}
+
+fn Berth.release(edit self, by: Str, holder: Str) {
+  if holder != by { @check_owner(by) }
+  if not @holders.has(holder) { fail Refusal("{holder} has no hold on this bottle.") }
+  @holders.retain(name => name != holder)
+}
+
+pub fn Berth.is_held(self) -> Bool { not @holders.is_empty() }
 
 // ## Finishing
 

@@ -203,7 +203,7 @@ fn note_credit(edit credits: Map<(Text, Role), Text>, worker: Str, job: Job) {
     :withdraw(part) => credits.retain((key, _) => key.0 != part or key.1 == :designer)
     :unfasten(part) => credits.retain((key, _) => key != (part, :fastener))
     :untie(part) => credits.retain((key, _) => key != (part, :rigger))
-    :climb_in | :climb_out | :fetch(_) | :invite(_) | :dismiss(_) => {}
+    :climb_in | :climb_out | :fetch(_) | :invite(_) | :dismiss(_) | :hold | :release(_) => {}
   }
 }
 

@@ -97,6 +97,9 @@ fn parse_job(verb: Str, arguments: [Str]) -> Job {
     ("fetch", [worker]) => :fetch(name(worker))
     ("invite", [player]) => :invite(name(player))
     ("dismiss", [player]) => :dismiss(name(player))
+    ("hold", []) => :hold
+    ("release", []) => :release(none)
+    ("release", [holder]) => :release(name(holder))
     else => fail misuse(verb)
   }
 }

@@ -16,6 +16,8 @@ test "a line that's wrong is refused" {
     "tie main via 3",
     "tie main slack 41",
     "yard 0",
+    "hold 1",
+    "release ann bo",
   )
   expect parse(line) fails Refusal { .. }
 }

@@ -13,20 +13,22 @@ fn next_tug(now: Moment) -> Moment {
 }
 
 // Call this after each job. A raising depends only on the ship, so the giant passes over a bottle
-// until its ship changes or its last worker comes out.
+// until its ship changes, its last worker comes out or its last hold goes.
 pub fn schedule(edit site: Site, before: Berth, now: Moment) {
   has_emptied = site.berth.inside.is_empty() and not before.inside.is_empty()
   if site.berth.ship.threads.is_empty() {
     site.tug_at = none
+  } else if before.is_held() and not site.berth.is_held() {
+    site.tug_at = next_tug(now)
   } else if site.tug_at is none and (has_emptied or site.berth.ship != before.ship) {
     site.tug_at = next_tug(now)
   }
 }
 
 pub fn tug_bottle(edit state: State, number: Int, now: Moment) {
-  // He shelves the ship exactly if his tug finishes it, and otherwise leaves it as it was.
+  // He shelves an unheld ship exactly if his tug finishes it, and leaves any other as it was.
   claim if (old state).sites.row(number) is some(was) {
-    if was.berth.is_finished_by(tug.play(was.berth.ship)) {
+    if not was.berth.is_held() and was.berth.is_finished_by(tug.play(was.berth.ship)) {
       state.shelf.row(number) is not none
     } else {
       identical(state.shelf, old state.shelf)
@@ -41,8 +43,9 @@ pub fn tug_bottle(edit state: State, number: Int, now: Moment) {
 
   var site = state.sites.get(number) else panic("a bottle that's due is in the yard")
   site.tug_at = none
-  site.tugs += 1
+  if site.berth.is_held() { return state.sites.put(number, site) }
 
+  site.tugs += 1
   raising = tug.play(site.berth.ship)
   hindrances = site.berth.hindrances(raising)
   footage = film.shoot(raising, hindrances)

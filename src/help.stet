@@ -11,11 +11,15 @@ const basics = """
   feed them folded through the neck, climb in, fasten them, tie threads and climb
   out. He tugs on every half minute. If the whole ship goes up in one tug, with
   no part left over and nobody inside, it goes on his shelf with your name.
+  Beware: an unheld ship is shelved as soon as it can be, and that's for good. If
+  you mean to add more, type hold before you tie its first thread.
 
     begin BOTTLE SHIP'S NAME   start a ship in a flask, a magnum or a demijohn,
                                whose necks take 4, 3 and 2 rows
     look [N]                   see your bottle, or number N
     replay [N]                 watch its latest raising again
+    hold                       keep the giant away from the bottle you're at
+    release [PLAYER]           lift your hold, or as the owner someone else's
     shelf [PAGE]               see the finished ships
     help [TOPIC]               read about: design, build, threads, crew, example
     quit                       go home, leaving everything as it is
@@ -86,6 +90,10 @@ const crew = """
     dismiss PLAYER             send them away
     fetch PLAYER               haul out a worker who has nodded off inside
     abandon N                  give up a ship of yours for good
+
+  Each of the crew can put their own hold on the bottle, from inside or out. It
+  stays, even if they go home, until it's released or they're dismissed. The giant
+  comes on the next half minute after the last hold goes.
 
   """
 

@@ -45,6 +45,10 @@ pub fn bottle(state: State, number: Int, now: Moment) -> Text {
 }
 
 fn countdown(site: Site, now: Moment) -> Text {
+  if site.berth.is_held() {
+    return "The giant waits for: {site.berth.holders.sorted().join(", ")}.\n"
+  }
+
   if site.berth.ship.threads.is_empty() {
     return "With no threads to tug, the giant will pass by.\n"
   }
@@ -144,6 +148,8 @@ pub fn deed(worker: Str, job: Job) -> Text {
     :fetch(other) => "hauls {other} out by the ankles"
     :invite(player) => "takes {player} into the crew"
     :dismiss(player) => "dismisses {player} from the crew"
+    :hold => "holds the giant back"
+    :release(holder) => "lifts {holder else worker}'s hold"
   }
 
   "{worker} {action}."
@@ -156,7 +162,7 @@ pub fn outcome(after: Site, job: Job, now: Moment) -> Text {
     :feed(_) | :withdraw(_) | :move(_, _) => side_view(after.berth)
     :fasten(_, _) | :fasten_sail(_, _, _) => side_view(after.berth)
     :tie(_, _, _, _) => side_view(after.berth) + countdown(after, now)
-    :climb_out | :fetch(_) => countdown(after, now)
+    :climb_out | :fetch(_) | :hold | :release(_) => countdown(after, now)
     :scrap(_) | :unfasten(_) | :untie(_) | :climb_in | :invite(_) | :dismiss(_) => ""
   }
 }
