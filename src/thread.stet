@@ -6,6 +6,9 @@ pub const reach = 40
 
 pub type Slack = Int where 0 <= it <= reach  // in spans
 
+// A trial can pull as if his arm were shorter.
+pub type Arm = Int where 1 <= it <= reach  // in spans
+
 // A thread runs from its knot, through its eye if it has one, and out by the ring in the neck.
 pub data Thread {
   knot: Int?,  // how far up a mast it's tied, or none for a masthead or a sail's outer edge

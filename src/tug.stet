@@ -3,7 +3,7 @@
 import ./pose { Hit, Pose }
 import ./ship { Ship }
 import ./swing { span, upright }
-import ./thread { Line, Thread }
+import ./thread { Arm, Line, Thread }
 
 // Since threads don't stretch, any of these stops the giant's hand, and with it the whole raising.
 // A thread goes by the name of the part that it's tied to.
@@ -18,12 +18,13 @@ pub type Event = taut(Text) | leaning(Text) | upright(Text) | set(Text)
 // A thread in the giant's fist.
 pub data Held { part: Text, tied: Thread, line: Line, has_pulled: Bool = false }
 
-// `drawn` is how far the giant's hand has gone.
-pub data Scene { pose: Pose, drawn: Int }
+// `drawn` is how far the giant's hand has gone. A part takes a whole step at once, ahead of his
+// hand, and `arm_needed` is the furthest that any step so far would take it.
+pub data Scene { pose: Pose, drawn: Int, arm_needed: Int = 0 }
 
 pub data Raising { events: List<(Event, Scene)>, end: Scene, snag: Snag? }
 
-type Tug { scene: Scene, fist: List<Held>, events: List<(Event, Scene)> = [] }
+type Tug { arm: Arm, scene: Scene, fist: List<Held>, events: List<(Event, Scene)> = [] }
   // Each thread's account is of the real thread: its length as it was rigged, its route from where
   // its knot is now, and how far the giant's hand has gone.
   claim every held in @fist {
@@ -33,7 +34,7 @@ type Tug { scene: Scene, fist: List<Held>, events: List<(Event, Scene)> = [] }
       and held.line.hauled == @scene.drawn
   }
   // His arm is only so long.
-  claim @scene.drawn <= thread.reach * span
+  claim @scene.drawn <= @arm * span
   // He holds each thread until its part is up.
   claim every part, _ in @scene.pose.ship.threads {
     @scene.pose.is_up(part) or any held in @fist { held.part == part }
@@ -57,16 +58,16 @@ type Tug { scene: Scene, fist: List<Held>, events: List<(Event, Scene)> = [] }
   // A part goes no further than the giant can really draw it.
   claim every method {
     identical(@scene.pose, old @scene.pose)
-      or any held in old @fist { can_draw_to(@scene.pose, held, old @fist) }
+      or any held in old @fist { can_draw_to(@scene.pose, held, old @fist, @arm) }
   }
 
 // Whether drawing on one thread can bring the ship to the pose `next`. That thread has to come in,
 // and when it's taut there, the giant's hand has to be within his reach, with enough left of each
 // thread that has gone the other way.
-spec fn can_draw_to(next: Pose, puller: Held, fist: [Held]) -> Bool {
+spec fn can_draw_to(next: Pose, puller: Held, fist: [Held], arm: Int) -> Bool {
   inside = next.route_length(puller.part, puller.tied)
   drawn = puller.line.length - inside
-  inside < puller.line.inside and drawn <= thread.reach * span and every held in fist {
+  inside < puller.line.inside and drawn <= arm * span and every held in fist {
     needed = next.route_length(held.part, held.tied)
     needed <= held.line.inside or needed + drawn <= held.line.length
   }
@@ -87,7 +88,7 @@ spec fn can_pull(ship: Ship, tied: Str, moved: Str) -> Bool {
       and ship.is_sail_on(moved, mast))
 }
 
-pub fn play(ship: Ship) -> Raising {
+pub fn play(ship: Ship, arm: Arm = thread.reach) -> Raising {
   claim identical(result.end.pose.ship, Frozen.of(ship))
 
   // However a raising ends, no thread that's still held has stretched.
@@ -102,7 +103,7 @@ pub fn play(ship: Ship) -> Raising {
     every part, _ in ship.threads { result.end.pose.is_up(part) }
   }
 
-  var tug = Tug(ship)
+  var tug = Tug(ship, arm)
   while not tug.fist.is_empty() {
     invariant identical(tug.scene.pose.ship, Frozen.of(ship))
 
@@ -126,7 +127,7 @@ pub fn play(ship: Ship) -> Raising {
   Raising { events: tug.events, end: tug.scene, snag: none }
 }
 
-fn Tug.new(ship: Ship) -> Tug {
+fn Tug.new(ship: Ship, arm: Arm) -> Tug {
   claim identical(result.scene.pose, Pose(ship)) and result.scene.drawn == 0
 
   start = Pose(ship)
@@ -134,20 +135,20 @@ fn Tug.new(ship: Ship) -> Tug {
     Held { part, tied, line: Line(start.route_length(part, tied), tied.slack * span) }
   })
 
-  Tug { scene: Scene { pose: start, drawn: 0 }, fist }
+  Tug { arm, scene: Scene { pose: start, drawn: 0 }, fist }
 }
 
 // Draws the threads until one is taut, and lets that one move its part by a notch.
 fn Tug.step(edit self) {
   tautest = @fist.find_min_by(held => held.line.slack()) else return
-  @haul(min(@fist[tautest].line.slack(), thread.reach * span - @scene.drawn))
+  @haul(min(@fist[tautest].line.slack(), @arm * span - @scene.drawn))
   if @fist[tautest].line.slack() > 0 { fail Snag.out_of_reach }
   @pull(tautest)
 }
 
 fn Tug.haul(edit self, distance: Int) {
   proved require distance >= 0 and every held in @fist { distance <= held.line.slack() }
-  proved require @scene.drawn + distance <= thread.reach * span
+  proved require @scene.drawn + distance <= @arm * span
 
   // Taking up slack moves nothing.
   claim identical(@scene.pose, old @scene.pose)
@@ -170,11 +171,12 @@ fn Tug.pull(edit self, index: Int) {
   next = @scene.pose.advanced(moving) catch hit { fail Snag.hit(hit) }
   if next.route_length(part, tied) >= line.inside { fail Snag.wrong_way(part, moving) }
   followed = follow_knots(@fist, next, moving)
-  check_draw(@fist, followed, index, moving)
-  prove any held in @fist { can_draw_to(next, held, @fist) }
+  step_end = check_draw(@fist, followed, index, moving, @arm)
+  prove any held in @fist { can_draw_to(next, held, @fist, @arm) }
   @fist = followed
   @fist.retain(held => next.next_to_move(held.part) is not none)
   @scene.pose = next
+  @scene.arm_needed = max(@scene.arm_needed, step_end)
   if milestone(@scene.pose, moving) is some(event) { @note(event) }
 }
 
@@ -201,8 +203,8 @@ fn follow_knots(fist: [Held], next: Pose, moving: Str) -> List<Held> fails Snag 
 }
 
 // A part moves a whole step at once, but it takes the giant until one of the threads that came in
-// with it is taut again. This fails if his hand can't go that far.
-fn check_draw(before: [Held], after: [Held], puller: Int, moving: Str) fails Snag {
+// with it is taut again. This returns where his hand is then, and fails if it can't go that far.
+fn check_draw(before: [Held], after: [Held], puller: Int, moving: Str, arm: Arm) -> Int fails Snag {
   proved require 0 <= puller < after.size == before.size
   proved require after[puller].line.inside < before[puller].line.inside
   claim if succeeds {
@@ -227,7 +229,9 @@ fn check_draw(before: [Held], after: [Held], puller: Int, moving: Str) fails Sna
     if has_gone_back and held.line.slack() < distance { fail Snag.held_back(held.part, moving) }
   }
 
-  if after[lead].line.hauled + distance > thread.reach * span { fail Snag.out_of_reach }
+  step_end = after[lead].line.hauled + distance
+  if step_end > arm * span { fail Snag.out_of_reach }
+  step_end
 }
 
 fn Tug.note(edit self, take event: Event) { @events.push((event, @scene)) }
@@ -241,4 +245,11 @@ fn milestone(now: Pose, part: Str) -> Event? {
   } else {
     none
   }
+}
+
+// The shortest arm that gets a part all the way up, or none if this raising didn't. A sail that's
+// one cell wide is up along with its mast, and has no event of its own.
+pub fn Raising.up_by(self, part: Str) -> Int? {
+  (_, scene) = try @events.first_where(((_, then)) => then.pose.next_to_move(part) is none)
+  scene.arm_needed.ceil_div(span)
 }

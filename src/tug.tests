@@ -248,7 +248,7 @@ fn expect_drawn_all_the_way(before: Pose, after: Pose, threads: [Held]) {
 }
 
 fn expect_honest_threads(ship: Ship) {
-  var tug = Tug(ship)
+  var tug = Tug(ship, thread.reach)
   while not tug.fist.is_empty() {
     expect_true_accounts(tug)
     before = copy tug.scene.pose
@@ -311,4 +311,49 @@ test "it holds for a sail whose thread is taut anywhere up to the giant's reach,
   tie(edit ship, "main")
   tie(edit ship, "jib", slack: each(0..=thread.reach))
   expect_honest_threads(ship)
+}
+
+// ## A shorter arm
+
+// Plays the raising with every arm. Each goes as the giant's does until it runs out, and has a part
+// up just if it's as long as `up_by` says.
+fn expect_least_arms(ship: Ship) {
+  whole = play(ship)
+  for arm in 1..=thread.reach {
+    short = play(ship, arm)
+    expect short.end.drawn <= arm * span and short.events == whole.events[..short.events.size]
+    expect short.snag == :out_of_reach or short == whole
+    for part, _ in ship.threads {
+      is_up = short.end.pose.next_to_move(part) is none
+      expect is_up == (whole.up_by(part) is some(least) and least <= arm)
+      expect short.up_by(part) == if is_up { whole.up_by(part) } else { none }
+      expect short.up_by(part) != 0
+    }
+  }
+}
+
+test "a part is up by the shortest arm that raises it" (kind: Bottle, plans: [MastPlan; 2]) {
+  set_time_limit(120s)
+  expect_least_arms(build(kind, plans))
+}
+
+test "that holds for masts that rise together, and for a sail that's up with its mast" {
+  var ship = bare_hull()
+  fit(edit ship, "main", design.parse_mast(each("5", "7", "9")), 18, 2)
+  fit(edit ship, "fore", design.parse_mast("3"), each(10, 12), 2)
+  fit_sail(edit ship, "jib", sail("left", "1"), "fore")
+  tie(edit ship, "main")
+  tie(edit ship, "fore", slack: each(0..=2), knot: each(1, 2))
+  tie(edit ship, "jib", slack: 20)
+  expect play(ship).snag is none
+  expect_least_arms(ship)
+}
+
+test "a part isn't up by an arm that runs out in another part's longer step" {
+  var ship = sloop()
+  fit(edit ship, "fore", design.parse_mast("1"), 9, 2)
+  tie(edit ship, "jib")
+  tie(edit ship, "fore", slack: each(3..=9))
+  expect play(ship).snag is none
+  expect_least_arms(ship)
 }
