@@ -98,8 +98,7 @@ fn abandon(edit state: State, player: Str, number: Int) -> Text {
 }
 
 fn work(edit state: State, player: Str, job: Job, now: Moment) -> Text {
-  var (number, site) = state.current_site(player)
-    else fail Refusal("You aren't at an unfinished bottle. Begin one, or visit one in the yard.")
+  var (number, site) = state.site_at_hand(player)
   if job is :invite(guest) and not state.players.has(guest) {
     fail Refusal("Nobody called {guest} works here.")
   }

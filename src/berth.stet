@@ -200,6 +200,8 @@ fn Berth.release(edit self, by: Str, holder: Str) {
 
 pub fn Berth.is_held(self) -> Bool { not @holders.is_empty() }
 
+pub fn Berth.holder_names(self) -> Text { @holders.sorted().join(", ") }
+
 // ## Finishing
 
 pub type Hindrance =

@@ -6,6 +6,7 @@ import ./grid { Cell }
 import ./help { Topic }
 import ./refusal { Refusal }
 import ./thread
+import ./trial { Plan }
 import ./words { name }
 
 const max_title_chars = 40
@@ -25,7 +26,7 @@ pub type Action =
   | work(Job)
   | say(Text)
 
-pub type Command = ask(Query) | act(Action) | quit
+pub type Command = ask(Query) | act(Action) | try_out(Plan) | quit
 
 pub fn parse(line: Str) -> Command {
   (first, rest) = first_word(line)
@@ -48,6 +49,7 @@ pub fn parse(line: Str) -> Command {
     ("say", [_, ..]) => :act(:say(printable(rest)))
     ("visit", [number]) => :act(:visit(ordinal(number, "A bottle's number")))
     ("abandon", [number]) => :act(:abandon(ordinal(number, "A bottle's number")))
+    ("try", _) => :try_out(parse_try(arguments))
     else => :act(:work(parse_job(verb, arguments)))
   }
 }
@@ -118,6 +120,23 @@ fn parse_tie(part: Str, options: [Str]) -> Job {
   }
 
   :tie(part, knot, eye, slack)
+}
+
+fn parse_try(arguments: [Str]) -> Plan {
+  var plan = Plan {}, pairs = arguments
+  if arguments is [spans, ..] and spans.to_int() is not none {
+    plan.arm = words.number(spans, "A pull", 1, thread.reach)
+    pairs = arguments[1..]
+  }
+
+  for pair in pairs.chunks(2) {
+    [word, spans] = pair else fail misuse("try")
+    part = name(word)
+    if plan.slacks.has(part) { fail Refusal("You've named {part} twice.") }
+    plan.slacks[part] = words.number(spans, "Slack", 0, thread.reach)
+  }
+
+  plan
 }
 
 fn misuse(verb: Str) -> Refusal {

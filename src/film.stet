@@ -24,14 +24,25 @@ pub fn shoot(raising: Raising, hindrances: [Hindrance]) -> Film {
     }
   }
 
-  if raising.snag is not none { commentary.add(caption(raising.end, "everything stops")) }
-  snag = if raising.snag is some(:hit(hit)) { hit.collision.at } else { none }
-  frames.push(commentary + picture.draw(raising.end.pose, picture.Extras { snag }))
+  frames.push(commentary + ending(raising))
   Film { frames, verdict: verdict(raising.snag, hindrances) }
 }
 
+// All of the captions, and then just the last picture.
+pub fn in_one_frame(raising: Raising) -> Text {
+  raising.events.map(((event, scene)) => caption(scene, tell(event))).join("") + ending(raising)
+}
+
+fn ending(raising: Raising) -> Text {
+  stop = if raising.snag is none { "" } else { caption(raising.end, "everything stops") }
+  snag = if raising.snag is some(:hit(hit)) { hit.collision.at } else { none }
+  stop + picture.draw(raising.end.pose, picture.Extras { snag })
+}
+
+pub fn spans_drawn(scene: Scene) -> Int { nearest(scene.drawn, span) }
+
 fn caption(scene: Scene, what: Str) -> Text {
-  "  {nearest(scene.drawn, span).with_noun("span", "spans")} drawn: {what}.\n"
+  "  {spans_drawn(scene).with_noun("span", "spans")} drawn: {what}.\n"
 }
 
 fn tell(event: Event) -> Text {
@@ -59,8 +70,14 @@ fn verdict(snag: Snag?, hindrances: [Hindrance]) -> Text {
     return "\"LOVELY,\" breathes the giant, and pushes the cork home.\n"
   }
 
+  ruling = "\"NOT YET,\" rumbles the giant, and lets everything fold down again."
+  objections(snag, ruling, hindrances)
+}
+
+// Any snag, then the ruling, and then the reasons for it.
+pub fn objections(snag: Snag?, ruling: Str, hindrances: [Hindrance]) -> Text {
   var text = snag.map(it => "SNAG! {explain(it)}\n") else ""
-  text.add("\"NOT YET,\" rumbles the giant, and lets everything fold down again.\n")
+  text.add("{ruling}\n")
   for heading, reasons in hindrances.filter_map(complaint).group_by(reason => reason.0) {
     text.add("  {heading}: {reasons.map(reason => reason.1).join(", ")}\n")
   }

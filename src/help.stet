@@ -67,6 +67,7 @@ const threads = """
 
     tie PART [at HEIGHT] [via X Y] [slack SPANS]   rig a mast or a sail
     untie PART                 take its thread off
+    try [SPANS] [PART SLACK ...]   see at once what the giant's tug would do
 
   The giant draws all the threads together, by up to {thread.reach} spans. A span is a cell.
   A thread pulls nothing until its slack is gone, so slack sets what moves first.
@@ -76,6 +77,11 @@ const threads = """
   That thread needs enough slack to let the mast go up first, often 15 or more.
   A mast is tied at its top. A lower knot raises it in fewer spans.
   A sail's thread will lift its mast too, if it pulls the right way.
+
+  Anyone at a bottle may try it. Nobody else sees that, and it changes nothing.
+  "try 4" stops after 4 spans, and "try jib 3 main 0" uses those slacks, just for
+  that trial. You're told when each thread goes taut, and how many spans get its
+  part up. To keep a slack that works, tie the thread again with it.
 
   """
 

@@ -700,7 +700,7 @@ test "a release brings the giant back to a ship that hasn't changed, and a hold 
     _ = play("ann", ["hold", "release"])
     expect await_tug("ann").contains("NOT YET")
 
-    _ = play("ann", ["hold", "scrap spare"])
+    _ = play("ann", ["hold", "scrap spare", "try s 36"])
     wait(1m)
     expect send("ann", "shelf") == "The giant's shelf holds 0 ships.\n"
     expect (send("ann", "replay") + await_tug("ann")).ends_with("  Still on the bench: spare\n")
@@ -765,5 +765,126 @@ test "two who hold as the giant tugs both keep him away, or are both too late" {
     }
 
     expect view.contains("Built by ann") or view.ends_with("The giant waits for: ann, bo.\n")
+  })
+}
+
+// ## Trials
+
+fn expect_ending(line: Str, ending: [Str]) {
+  expect send("ann", line).lines().last_items(ending.size) == ending
+}
+
+test "a visitor's trial shows the whole raising at once, to them alone, and isn't a tug" {
+  with_server(() => {
+    rig_raft(["ann", "bo"])
+    view = send("ann", "look")
+    reply = play("bo", ["visit 1", "try"])
+    lines = reply.lines()
+    expect lines[..4] == [
+      "  0 spans drawn: the thread on s goes taut.",
+      "  1 span drawn: m creaks halfway up.",
+      "  3 spans drawn: m clicks upright.",
+      "  3 spans drawn: s billows out.",
+    ]
+
+    // A flask's picture has 17 lines.
+    expect lines[4..21].any(line => line.contains("(:::||"))
+    expect lines[21..] == ["  s: slack 0, taut at 0, up by 5", "The giant would shelve this ship."]
+
+    expect send("ann", "look") == view
+    expect_no_tug(0s)
+    expect_anns_raft_shelved_at_first_tug()
+  })
+}
+
+test "a trial can stop short, or use other slacks" {
+  with_server(() => {
+    rig_raft(["ann"])
+    short = send("ann", "try 4")
+    expect short.count("(:||") == 2  // Each row of the sail is still one cell wide.
+    expect_ending("try 4", ["  s: slack 0, taut at 0, not up", "You stop at 4 spans."])
+    expect send("ann", "try 5") == send("ann", "try")
+    expect_ending("try 1 s 5", ["  s: slack 5, never taut, not up", "You stop at 1 span."])
+    expect_ending("try s 35", [
+      "  s: slack 35, taut at 35, up by 40",
+      "The giant would shelve this ship.",
+    ])
+    expect_ending(each("try s 36", "try 40 s 36"), [
+      "  s: slack 36, taut at 36, not up",
+      "SNAG! The giant's arm ends at 40 spans. Use less slack, or lower knots.",
+      "The giant wouldn't shelve this ship yet.",
+      "  Not raised: s",
+    ])
+  })
+}
+
+test "trials find the slack that the handbook's cutter needs, and leave it as it was tied" {
+  with_server(() => {
+    sign_up("ann")
+    _ = play("ann", send("ann", "help example").lines()[2..])
+    jib = "  jib: slack 0, taut at 0, up by 10"
+    would_shelve = "The giant would shelve this ship."
+    expect_ending("try", [jib, "  spanker: slack 15, taut at 13, up by 18", would_shelve])
+    expect_ending("try spanker 5", ["  spanker: slack 5, taut at 3, up by 9", would_shelve])
+    expect_ending("try spanker 0", [
+      "SNAG! The thread on spanker drags main down. Give it slack until main is up.",
+      "The giant wouldn't shelve this ship yet.",
+      "  Not raised: main, jib, spanker",
+    ])
+    expect send("ann", "look").contains("tied via 26 1 slack 15\n")
+  })
+}
+
+test "a trial lists its threads as look does, and names the holders last" {
+  with_server(() => {
+    rig_raft(["ann"])
+    expect play("ann", ["hold"]).ends_with("\nThe giant waits for: ann.\n")
+    expect play("ann", ["in", "tie m slack 20"]).ends_with("\nThe giant waits for: ann.\n")
+    expect_ending("try", [
+      "  m: slack 20, never taut, up by 4",
+      "  s: slack 0, taut at 0, up by 5",
+      "The giant wouldn't shelve this ship yet.",
+      "  Still inside: ann",
+      "  Held by: ann",
+    ])
+  })
+}
+
+test "a trial needs a good line, an unfinished bottle and threads, in that order" {
+  with_server(() => {
+    rig_raft(["ann", "bo", "cy"])
+    _ = play("bo", ["begin flask Tub"])
+    for player in ["ann", "bo", "cy"] {
+      _ = send(player, "yard")  // This reads their news, with no time passing.
+      for line in ["try 0", "try 41"] {
+        expect send(player, line) == "! A pull has to be a whole number from 1 to 40.\n"
+      }
+
+      expect send(player, "try s") == "! Write it as: try [SPANS] [PART SLACK ...]\n"
+      expect send(player, "try s 41") == "! Slack has to be a whole number from 0 to 40.\n"
+      expect send(player, "try s 1 s 2") == "! You've named s twice.\n"
+    }
+
+    expect send("ann", "try m 3") == "! There's no thread on m.\n"
+    expect send("ann", "try s 1 oar 2 m 3") == "! There's no thread on oar.\n"
+    for line in ["try", "try m 3"] {
+      expect send("bo", line) == "! There are no threads to pull.\n"
+    }
+
+    expect send("cy", "try").starts_with("! You aren't at an unfinished bottle.")
+    expect_raft_shelved_by("ann")
+    expect send("ann", "try").starts_with("! You aren't at an unfinished bottle.")
+  })
+}
+
+test "a trial doesn't bring the giant back, and needs nothing saved" {
+  with_server(() => {
+    rig_raft(["ann"])
+    _ = play("ann", ["in", "tie s slack 36", "out"])
+    expect await_tug("ann").contains("NOT YET")
+    scenarios.set_disk_fault(:full, optional: true)
+    expect_ending("try s 0", ["The giant would shelve this ship."])
+    scenarios.set_disk_fault(:ok)
+    expect await_tug("ann") == ""
   })
 }

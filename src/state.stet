@@ -4,6 +4,7 @@ import server/store
 import ./berth { Berth }
 import ./film { Film }
 import ./news { News }
+import ./refusal { Refusal }
 
 // `at` is the number of the bottle that the player last began or visited.
 pub data Player { password_hash: Text, at: Int? = none }
@@ -119,6 +120,12 @@ pub fn State.whereabouts(self, player: Str) -> Int? { @players.get(player)?.at }
 pub fn State.current_site(self, player: Str) -> (Int, Site)? {
   number = try @whereabouts(player)
   (number, try @sites.get(number))
+}
+
+// The same, for a command that needs one.
+pub fn State.site_at_hand(self, player: Str) -> (Int, Site) {
+  @current_site(player)
+    else fail Refusal("You aren't at an unfinished bottle. Begin one, or visit one in the yard.")
 }
 
 pub fn State.is_inside(self, player: Str) -> Bool {

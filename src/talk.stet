@@ -1,4 +1,5 @@
 // Handles one connection.
+import cores
 import error
 import net
 import tasks
@@ -14,6 +15,7 @@ import ./help
 import ./news { Notice }
 import ./refusal { Refusal }
 import ./state { database, State }
+import ./trial
 import ./views
 
 const max_line_size = 512
@@ -115,8 +117,16 @@ fn respond(player: Str, address: Str, line: Str) -> List<Text>? {
 
       [act(player, action)]
     }
+    :try_out(plan) => [try_out(player, plan)]
     :quit => none
   }
+}
+
+// A large ship's raising is slow, so another thread works it out while this one serves others.
+fn try_out(player: Str, plan: trial.Plan) -> Text {
+  (_, site) = database.state().site_at_hand(player)
+  cores.compute(() => trial.report(site.berth, plan))
+    else fail Refusal("That trial was cut short. Try again later.")
 }
 
 // The reply only comes once the action is on disk.

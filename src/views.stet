@@ -45,9 +45,7 @@ pub fn bottle(state: State, number: Int, now: Moment) -> Text {
 }
 
 fn countdown(site: Site, now: Moment) -> Text {
-  if site.berth.is_held() {
-    return "The giant waits for: {site.berth.holders.sorted().join(", ")}.\n"
-  }
+  if site.berth.is_held() { return "The giant waits for: {site.berth.holder_names()}.\n" }
 
   if site.berth.ship.threads.is_empty() {
     return "With no threads to tug, the giant will pass by.\n"
