@@ -1,10 +1,11 @@
 #!/usr/bin/env python3
-"""Builds a ship with the most parts allowed on the real server, in front of a crowd, and checks
-that it's still on the shelf after a kill. Then uses up one address's allowance of bottles.
+"""Builds a ship with the most parts allowed on the real server, for a crowd to try and watch,
+and checks that it's still on the shelf after a kill. Then uses up an address's bottles.
 The test runner sets PROGRAM and PORT."""
 import os
 import socket
 import subprocess
+import time
 
 PORT = int(os.environ["PORT"])
 CROWD = 50
@@ -58,6 +59,22 @@ def build_hedgehog(ann):
     ann.read_until("! A ship has at most 40 parts.")
 
 
+def try_all_at_once(crowd, passerby, rounds=20):
+    """If each of the passerby's commands waited for a round of trials, they'd finish last."""
+    start = time.monotonic()
+    for fan in crowd:
+        fan.send("\r\n".join(["try"] * rounds))
+    for _ in range(rounds):
+        passerby.send("look 1")
+        passerby.read_until("The giant waits for: ann.")
+    looking = time.monotonic() - start
+
+    for fan in crowd * rounds:
+        fan.read_until("  Held by: ann")
+    trying = time.monotonic() - start
+    assert looking < trying / 2, f"looking took {looking} s, and trying {trying} s"
+
+
 server = start_server()
 try:
     ann = Player("signup", "ann")
@@ -67,7 +84,9 @@ try:
         fan.send("visit 1")
         fan.read_until("Crew: ann.")
 
-    ann.work("in", *[f"tie mast{i} slack {2 * i}" for i in range(12)], "out")
+    ann.work("hold", "in", *[f"tie mast{i} slack {2 * i}" for i in range(12)], "out")
+    try_all_at_once(crowd, Player("signup", "bo"))
+    ann.work("release")
     for player in [ann] + crowd:
         player.read_until('* The giant shelves "Hedgehog", by ann.')
 
