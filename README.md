@@ -36,7 +36,7 @@ That lists the commands for the ship above, and `help` has the rest. A refusal b
 
 The connection isn't encrypted, since players have to be able to use a plain client, so passwords cross it in the clear. A password can't be changed or reset. Sign-up refuses one that isn't UTF-8, but an older account with such a password stays weak: where it has a byte that isn't UTF-8, any other such byte will do.
 
-The giant draws all the threads in one fist, so the puzzle is in their slack: masts that lie over each other have to rise in the right order, before his arm runs out.
+The giant draws all the threads in one fist, so the puzzle is in their slack: masts that lie over each other have to rise in the right order, before his arm runs out. `try` shows at once what his tug would do, with any slacks that you like. He shelves a ship as soon as he can, so type `hold` while there's more to add, and `release` when you're ready.
 
 ## Memory and limits
 The yard and the shelf are held in memory, as well as saved on disk. A small ship on the shelf takes about 8 KB with its film, and one of 40 parts about 15 KB. So an address may only try to begin 100 bottles an hour, over all of its accounts and connections: 100 at once, and then one more every 36 seconds. That slows the shelf's growth, but doesn't cap it.
@@ -60,12 +60,16 @@ The proofs don't rule out a panic, which saves nothing, and they trust the libra
 These stop at the geometry. Where a knot is at a given notch, and how long its route is, are only tested.
 
 **Finishing**
-- A tug shelves a ship exactly when nothing snagged, nobody is inside, it has a sail, and every part has a joint, is all the way up and is wholly past the mouth. Any other tug leaves the ship as it was.
+- The giant shelves a ship exactly when it isn't held, nothing snagged, nobody is inside, it has a sail, and every part has a joint, is all the way up and is wholly past the mouth. Any other tug leaves the ship as it was.
 - No change to the yard shelves a ship that has an unconnected part or a worker inside, or takes a bottle away with a worker in it.
 - A worker counts as inside from climbing in until they climb out, are fetched or are dismissed.
 - No change alters or removes a ship on the shelf. Its plaque has just the names that are recorded for its parts, joints and threads, each once and in order.
 - Whoever makes, feeds, moves, fastens or ties a part is a builder once that job is done. A part's feeder and carrier are whoever fed it and last moved it. Withdrawing it forgets both, and no other job changes either, nor does one that's refused.
 - A bottle's film changes only when the giant tugs that bottle or its owner abandons it, and so only while it's unfinished. That a shelved ship's number isn't given to a new bottle is only tested.
+
+**Holds**
+- No change to the yard tugs or shelves a held bottle.
+- A hold lasts from when its holder puts it on until it's released or they're dismissed. Every holder is in the crew, and only the owner can lift someone else's hold.
 
 **Players**
 - No command changes a bottle unless its player is in the crew, and only the owner can choose the crew or abandon it. Commands run under the name that the gate admitted.
@@ -77,7 +81,7 @@ These stop at the geometry. Where a knot is at a given notch, and how long its r
 
 ## What's checked as it runs
 - A part enters and leaves in the open air, and moves at most one cell at a time, so it can't jump through anything. It's proved that each change to a layout keeps to this, but only because a step that didn't would panic.
-- The rules of the shelf, passwords and films are checked again at every change, and a ship's rules when it's loaded.
+- The rules of the shelf, passwords, films and holds are checked again at every change, and a ship's rules when it's loaded.
 
 ## What's only tested
 - The geometry: each bottle's shape, and which cells a swinging mast or an opening sail fills.

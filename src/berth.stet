@@ -26,6 +26,9 @@ pub type Berth {
   carriers: Map<Text, Text> = Map(),
 }
   claim @crew.has(@owner)
+  // Nobody outside the crew keeps the giant away.
+  // allow(slow-guard): a crew has at most 20 people.
+  claim every holder in @holders { @crew.has(holder) }
   // Nobody has credit for handling a part that's no longer in the bottle.
   claim every part, _ in @feeders { @ship.layout.bodies.has(part) }
   claim every part, _ in @carriers { @ship.layout.bodies.has(part) }
@@ -71,6 +74,14 @@ spec fn Job.takes_out(self, name: Str, worker: Str) -> Bool {
   }
 }
 
+spec fn Job.lifts_hold_of(self, name: Str, worker: Str) -> Bool {
+  match self {
+    :release(none) => name == worker
+    :release(some(other)) | :dismiss(other) => name == other
+    else => false
+  }
+}
+
 spec fn Job.earns_credit(self) -> Bool {
   match self {
     :make(_, _) | :feed(_) | :move(_, _) => true
@@ -99,6 +110,19 @@ pub fn Berth.work(edit self, worker: Str, job: Job) {
   // A worker counts as inside from when they climb in until they climb out or are sent out.
   claim if succeeds and job is :climb_in { @inside.has(worker) }
   claim every name in old @inside { @inside.has(name) or job.takes_out(name, worker) }
+
+  // A hold lasts from when its holder puts it on until it's released or they're dismissed.
+  claim every name: Text {
+    @holders.has(name)
+      == if (old @holders).has(name) {
+        not (succeeds and job.lifts_hold_of(name, worker))
+      } else {
+        succeeds and job is :hold and name == worker
+      }
+  }
+
+  // Only the owner can take away someone else's hold.
+  claim every name in old @holders { @holders.has(name) or worker == name or worker == @owner }
 
   // Only a worker who's inside can fasten or rig a part.
   claim (old @inside).has(worker)
@@ -131,6 +155,8 @@ pub fn Berth.work(edit self, worker: Str, job: Job) {
 }
 
 fn Berth.carry_out(edit self, worker: Str, job: Job) {
+  proved require @crew.has(worker)
+
   match job {
     :make(part, made) => @ship.make(part, Part { design: made, designer: worker })
     :scrap(part) => @ship.scrap(part)
@@ -188,6 +214,8 @@ fn Berth.dismiss(edit self, by: Str, player: Str) {
 }
 
 fn Berth.hold(edit self, holder: Str) {
+  proved require @crew.has(holder)
+
   if @holders.has(holder) { fail Refusal("You're holding the giant back already.") }
   @holders.push(holder)
 }

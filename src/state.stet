@@ -101,6 +101,16 @@ pub State is saved_state.Stored {
     kept_films =
       tx.keeps_rule("a film only changes when its bottle is tugged or abandoned", films_are_kept)
     proved require kept_films
+
+    holds_are_heeded = after.sites.all_changes(before.sites, (number, old_site, site) => {
+      was = old_site else return true
+      if not was.berth.is_held() { return true }
+      if site is some(left) { return left.tugs == was.tugs }
+      after.shelf.has(number) == before.shelf.has(number)
+    })
+
+    kept_holds = tx.keeps_rule("a held bottle is never tugged or shelved", holds_are_heeded)
+    proved require kept_holds
   }
 }
 

@@ -94,3 +94,13 @@ test "a film can only be replaced by a tug at its bottle, or removed along with 
   has_cause = if is_removed { fate == "abandoned" } else { fate is "tugged" | "shelved" }
   expect allowed == (number == 2 and has_cause)
 }
+
+test "a held bottle can be abandoned, but not tugged or shelved, even as its hold goes" {
+  var berth = ready_sloop()
+  berth.work("di", :hold)
+  expect is_allowed(berth, state => state.sites.remove(2))
+  expect not is_allowed(berth, state => shelve(edit state))
+
+  tugged = Site { berth: each(berth, ready_sloop()), tugs: 1 }
+  expect not is_allowed(berth, state => state.sites.put(2, tugged))
+}

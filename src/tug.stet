@@ -210,7 +210,7 @@ fn check_draw(before: [Held], after: [Held], puller: Int, moving: Str, arm: Arm)
   claim if succeeds {
     any i, taut in after {
       taut.line.inside < before[i].line.inside
-        and taut.line.length - taut.line.inside <= thread.reach * span
+        and taut.line.length - taut.line.inside <= arm * span
         and every j, held in after {
           held.line.inside <= before[j].line.inside or held.line.slack() >= taut.line.slack()
         }
