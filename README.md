@@ -41,6 +41,8 @@ The giant draws all the threads in one fist, so the puzzle is in their slack: ma
 ## Memory and limits
 The yard and the shelf are held in memory, as well as saved on disk. A small ship on the shelf takes about 8 KB with its film, and one of 40 parts about 15 KB. So an address may only try to begin 100 bottles an hour, over all of its accounts and connections: 100 at once, and then one more every 36 seconds. That slows the shelf's growth, but doesn't cap it.
 
+A trial of a 40-part ship with 22 masts takes about 25 ms. Trials take turns on the machine's other cores, so no other kind of command waits for them.
+
 ## What's proved
 The proofs don't rule out a panic, which saves nothing, and they trust the library's store.
 
@@ -67,6 +69,10 @@ These stop at the geometry. Where a knot is at a given notch, and how long its r
 - Whoever makes, feeds, moves, fastens or ties a part is a builder once that job is done. A part's feeder and carrier are whoever fed it and last moved it. Withdrawing it forgets both, and no other job changes either, nor does one that's refused.
 - A bottle's film changes only when the giant tugs that bottle or its owner abandons it, and so only while it's unfinished. That a shelved ship's number isn't given to a new bottle is only tested.
 
+**Trials**
+- A trial changes nothing in the yard.
+- A trial raises the ship with the slacks that it was given, and nothing else changed. A full one finds that the giant would shelve it exactly when he does, if he comes to a bottle with that ship and the same workers and holds. That he comes, that a trial is accepted and the words of its reply are only tested.
+
 **Holds**
 - No change to the yard tugs or shelves a held bottle.
 - A hold lasts from when its holder puts it on until it's released or they're dismissed. Every holder is in the crew, and only the owner can lift someone else's hold.
@@ -77,7 +83,7 @@ These stop at the geometry. Where a knot is at a given notch, and how long its r
 - No change to the yard alters anyone's stored password, or removes an account.
 - The only command that brings a bottle into the yard is `begin`, and it brings one at most. How often an address may use it is only tested.
 - An action is confirmed only once the store has reported it saved.
-- The reply or refusal that's worked out for a query or an action doesn't depend on anyone's stored password, and nor does the news or the bottle that an action leaves. That doesn't cover the gate, the code that sends replies, or timing.
+- The reply or refusal that's worked out for a query, a trial or an action doesn't depend on anyone's stored password, and nor does the news or the bottle that an action leaves. That doesn't cover the gate, the code that sends replies, or timing.
 
 ## What's checked as it runs
 - A part enters and leaves in the open air, and moves at most one cell at a time, so it can't jump through anything. It's proved that each change to a layout keeps to this, but only because a step that didn't would panic.
@@ -87,6 +93,8 @@ These stop at the geometry. Where a knot is at a given notch, and how long its r
 - The geometry: each bottle's shape, and which cells a swinging mast or an opening sail fills.
 - Where a knot is, and how much thread it needs. Both are compared with trigonometry at every step of random raisings, in every bottle, with knots at any height and sails of any shape.
 - That a part is fed whenever there's a straight way in, and carried or withdrawn whenever there's any clear way. Both are compared with a plain search.
+- That a trial's `up by` is the least pull that raises its part. It's compared with pulls of every length.
+- That a crowd's trials don't hold up other players' commands.
 - That a good rig does rise, that the giant comes when he should, and that a crew's jobs are accepted.
 - That credit for designing, fastening and tying lasts just as long as the work does. The builders are compared with a ledger of a random crew's jobs.
 - Signing in, that no other password opens an account, and that a typed password isn't shown, logged or saved.

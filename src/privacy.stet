@@ -3,6 +3,7 @@ import ./actions
 import ./command { Action, Query }
 import ./refusal { Refusal }
 import ./state { State }
+import ./trial { Plan }
 import ./views
 
 type Outcome<T> = replied(T) | refused(Refusal)
@@ -24,6 +25,20 @@ pub fn queries_keep_passwords(
   before = outcome(() => views.answer(state, asker, query, now))
   _ = state.players.update(owner, row => { row.password_hash = other_hash })
   before == outcome(() => views.answer(state, asker, query, now))
+}
+
+pub fn trials_keep_passwords(
+  edit state: State,
+  asker: Str,
+  plan: Plan,
+  owner: Str,
+  other_hash: Text,
+) -> Bool fails nothing {
+  claim result
+
+  before = outcome(() => trial.report(state.site_at_hand(asker).1.berth, plan))
+  _ = state.players.update(owner, row => { row.password_hash = other_hash })
+  before == outcome(() => trial.report(state.site_at_hand(asker).1.berth, plan))
 }
 
 // The news and the bottles that an action leaves for others to see don't depend on one either.

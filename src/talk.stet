@@ -124,6 +124,9 @@ fn respond(player: Str, address: Str, line: Str) -> List<Text>? {
 
 // A large ship's raising is slow, so another thread works it out while this one serves others.
 fn try_out(player: Str, plan: trial.Plan) -> Text {
+  // A trial changes nothing in the yard.
+  claim never uses saved_state.Database.change
+
   (_, site) = database.state().site_at_hand(player)
   cores.compute(() => trial.report(site.berth, plan))
     else fail Refusal("That trial was cut short. Try again later.")
