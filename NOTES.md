@@ -1,7 +1,7 @@
 # Notes
 
 ## Open questions about the spec
-None.
+- Should someone outside the crew be able to `keep`? Its ticket says that it works wherever `try` does, and anyone at a bottle may try it, but rule 6 says that only the crew can change a ship. Rule 6 stands, so they're told "You aren't in this crew", and can keep the same trial once they've been invited.
 
 ## Rules that must always hold
 1. No part passes through glass or another part, on the way in or while it swings upright.
@@ -18,15 +18,20 @@ None.
 12. A trial changes nothing in the yard.
 13. A full trial says that the giant would shelve the ship exactly when he would, with those slacks tied and nothing else changed.
 14. A held bottle is never tugged or shelved.
+15. `keep` sets every slack that the trial named, or none, and changes no knot, eye or part.
+16. If nothing else has changed, a plain `try` after `keep` replies as a full trial of those slacks did before it.
 
 ## Other rules that a player would notice
-The game's `help` pages give the rules of designing, fastening, rigging, trying and holding. Beyond those:
+The game's `help` pages give the rules of designing, fastening, rigging, trying, keeping and holding. Beyond those:
 - The giant passes over a bottle that has no threads, or that's held, even if he was already due. After a tug he also passes over it until its ship changes, its last worker comes out or its last hold goes.
 - A hold lasts until its holder or the owner releases it, or its holder is dismissed. Whoever releases it has to be at that bottle. A held bottle can still be worked on and abandoned.
 - A dismissal that lifts a hold is told only as a dismissal.
 - A trial leaves no film, isn't counted as a tug, and neither brings the giant nor delays him. Only the player who asked hears of it.
 - A trial that its SPANS stops has the caption "everything stops", as a raising does at the end of the giant's arm. If a part snags in a step that began within SPANS, the trial tells that snag.
 - A trial refuses a line that's wrong first, then a player who isn't at an unfinished bottle, then a ship without threads, and then the first named part without one, even if there's no such part.
+- `keep` takes the last trial that was accepted on that connection, whatever its SPANS or verdict, and can take it again. A player's other connections have trials of their own.
+- A thread that's kept counts as tied again by that player, for the plaque and for the giant. So, like `tie`, keeping the slack that you last tied it with doesn't bring him back.
+- `keep` refuses a line that's wrong first, then a player with no trial of slacks at the bottle that they're at, then a bottle that has been shelved or abandoned since, then the first named part without a thread, and then a player outside the crew.
 - After a tug that doesn't finish the ship, everything folds the way it rose, so a ship has to go up in one tug.
 - A bare hull isn't a ship. The giant also wants a mast and a sail, with every mast upright and every sail set.
 - Workers and threads pass beside the parts, and foul neither them nor the glass. So a thread that's led to an eye in the neck cuts the corner of the shoulder.
