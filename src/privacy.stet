@@ -36,9 +36,9 @@ pub fn trials_keep_passwords(
 ) -> Bool fails nothing {
   claim result
 
-  before = outcome(() => trial.report(state.site_at_hand(asker).1.berth, plan))
+  before = outcome(() => trial.report(state.site_at_hand(asker).1.berth, asker, plan))
   _ = state.players.update(owner, row => { row.password_hash = other_hash })
-  before == outcome(() => trial.report(state.site_at_hand(asker).1.berth, plan))
+  before == outcome(() => trial.report(state.site_at_hand(asker).1.berth, asker, plan))
 }
 
 // The news and the bottles that an action leaves for others to see don't depend on one either.

@@ -8,7 +8,7 @@ import ./joints { Joints }
 import ./layout { Collision, Layout }
 import ./refusal { Refusal }
 import ./swing { Swing }
-import ./thread { Thread }
+import ./thread { Slacks, Thread }
 
 pub const max_parts = 40
 
@@ -327,7 +327,38 @@ pub fn Ship.tie(edit self, name: Str, take tied: Thread) {
   @threads[name] = tied
 }
 
+// Whether this is the ship `was` with these slacks tied by `by`, and nothing else changed. The
+// threads' order matters, since it settles which of two taut ones pulls first.
+pub spec fn Ship.is_retied(self, was: Ship, slacks: Slacks, by: Str) -> Bool {
+  identical(@parts, was.parts)
+    and identical(@layout, was.layout)
+    and identical(@joints, was.joints)
+    and @threads.keys() == was.threads.keys()
+    and every part, tied in was.threads {
+      @threads.get(part)
+        == if slacks.get(part) is some(slack) { Thread { ..tied, slack, by } } else { tied }
+    }
+}
+
+// Ties some threads again with other slacks, at the knots and eyes that they have.
+pub fn Ship.retie(edit self, slacks: Slacks, by: Str) {
+  claim if succeeds { @is_retied(old self, slacks, by) }
+
+  @check_threads(slacks.keys())
+  for part, slack in slacks {
+    edit tied = @threads.get(part) else panic("each of these parts has a thread")
+    tied.slack = slack
+    tied.by = by
+  }
+}
+
+fn Ship.check_threads(self, names: [Text]) {
+  for name in names {
+    if not @threads.has(name) { fail Refusal("There's no thread on {name}.") }
+  }
+}
+
 pub fn Ship.untie(edit self, name: Str) {
-  if not @threads.has(name) { fail Refusal("There's no thread on {name}.") }
+  @check_threads([name])
   @threads.retain((part, _) => part != name)
 }

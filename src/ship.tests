@@ -85,6 +85,21 @@ test "a thread needs a mast or a sail for its knot, and the hull for its eye" {
   expect refusal_of(ship, s => tie(edit s, "jib", eye: Cell(16, 2))).contains("no hull at 16 2")
 }
 
+test "threads are retied all together or not at all, with the knots, eyes and order they had" {
+  var ship = sloop()
+  tie(edit ship, "main", 9, knot: 5)
+  tie(edit ship, "jib", 9, eye: Cell(20, 1))
+  expect refusal_of(ship, s => s.retie(Map.of_pairs([("jib", 1), ("oar", 2), ("keel", 3)]), "bo"))
+    == "There's no thread on oar."
+
+  ship.retie(Map.of_pairs([("jib", 0), ("main", 40)]), "bo")
+  ship.retie(Map.of_pairs([("main", 7)]), "cy")
+  expect ship.threads.values() == [
+    Thread { knot: 5, eye: none, slack: 7, by: "cy" },
+    Thread { knot: none, eye: Cell(20, 1), slack: 0, by: "bo" },
+  ]
+}
+
 test "a part stays fastened while it has a thread's knot or eye" {
   var ship = sloop()
   fit(edit ship, "bowsprit", hull("---"), 7, 2)

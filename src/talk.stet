@@ -128,7 +128,7 @@ fn try_out(player: Str, plan: trial.Plan) -> Text {
   claim never uses saved_state.Database.change
 
   (_, site) = database.state().site_at_hand(player)
-  cores.compute(() => trial.report(site.berth, plan))
+  cores.compute(() => trial.report(site.berth, player, plan))
     else fail Refusal("That trial was cut short. Try again later.")
 }
 

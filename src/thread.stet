@@ -6,6 +6,9 @@ pub const reach = 40
 
 pub type Slack = Int where 0 <= it <= reach  // in spans
 
+// By the part that each thread is tied to, in the order that a player named them.
+pub type Slacks = Map<Text, Slack>
+
 // A trial can pull as if his arm were shorter.
 pub type Arm = Int where 1 <= it <= reach  // in spans
 

@@ -4,41 +4,25 @@ import ./berth { Berth, Hindrance }
 import ./film
 import ./giant
 import ./refusal { Refusal }
-import ./ship { Ship }
 import ./state { State }
-import ./thread { Arm, Slack, Thread }
+import ./thread { Arm, Slacks }
 import ./tug { Raising }
 
-// `slacks` has the parts in the order that they were named.
-pub data Plan { arm: Arm = thread.reach, slacks: Map<Text, Slack> = Map() }
+pub data Plan { arm: Arm = thread.reach, slacks: Slacks = Map() }
 
 pub type Verdict = stopped_short | would_shelve | would_not_shelve(List<Hindrance>)
 
 pub data Trial { raising: Raising, verdict: Verdict }
 
-// Whether `rigged` is the ship `was`, apart from how its threads are tied. Their order
-// matters, since it settles which of two taut ones pulls first.
-spec fn is_retied(rigged: Ship, was: Ship) -> Bool {
-  identical(rigged.parts, was.parts)
-    and identical(rigged.layout, was.layout)
-    and identical(rigged.joints, was.joints)
-    and rigged.threads.keys() == was.threads.keys()
-}
-
-// Whether it has these slacks, and nothing else changed.
-spec fn has_slacks(rigged: Ship, was: Ship, slacks: Map<Text, Slack>) -> Bool {
-  is_retied(rigged, was) and every part, tied in was.threads {
-    rigged.threads.get(part) == Thread { ..tied, slack: slacks.get(part) else tied.slack }
-  }
-}
-
-pub fn run(berth: Berth, plan: Plan) -> Trial {
+pub fn run(berth: Berth, player: Str, plan: Plan) -> Trial {
   claim if succeeds {
-    has_slacks(result.raising.end.pose.ship, berth.ship, plan.slacks)
+    result.raising.end.pose.ship.is_retied(berth.ship, plan.slacks, player)
   }
 
   if berth.ship.threads.is_empty() { fail Refusal("There are no threads to pull.") }
-  raising = tug.play(with_slacks(berth.ship, plan.slacks), plan.arm)
+  var rigged = berth.ship
+  rigged.retie(plan.slacks, player)
+  raising = tug.play(rigged, plan.arm)
   hindrances = berth.hindrances(raising)
   verdict: Verdict = if plan.arm < thread.reach and raising.snag == :out_of_reach {
     :stopped_short
@@ -51,27 +35,9 @@ pub fn run(berth: Berth, plan: Plan) -> Trial {
   Trial { raising, verdict }
 }
 
-fn with_slacks(ship: Ship, slacks: Map<Text, Slack>) -> Ship {
-  claim if succeeds { has_slacks(result, ship, slacks) }
-
-  var rigged = ship
-  for part, slack in slacks {
-    invariant is_retied(rigged, ship)
-    invariant every name, was in ship.threads {
-      tried = if _rest.has(name) { none } else { slacks.get(name) }
-      rigged.threads.get(name) == Thread { ..was, slack: tried else was.slack }
-    }
-
-    tied = ship.threads.get(part) else fail Refusal("There's no thread on {part}.")
-    rigged.tie(part, Thread { ..tied, slack })
-  }
-
-  rigged
-}
-
 // Returns the reply.
-pub fn report(berth: Berth, plan: Plan) -> Text {
-  Trial { raising, verdict } = run(berth, plan)
+pub fn report(berth: Berth, player: Str, plan: Plan) -> Text {
+  Trial { raising, verdict } = run(berth, player, plan)
   threads = berth.ship.parts.filter_map((part, _) => thread_line(raising, part))
   film.in_one_frame(raising) + threads.join("") + match verdict {
     :stopped_short => "You stop at {plan.arm.with_noun("span", "spans")}.\n"
@@ -98,11 +64,12 @@ pub fn foretells_the_giant(
   number: Int,
   now: Moment,
   tried: Berth,
-  slacks: Map<Text, Slack>,
+  player: Str,
+  slacks: Slacks,
 ) -> ProofOnly<Bool> fails nothing {
   claim result
 
-  foretold = run(tried, Plan { slacks }) catch _ { return proof_only(true) }
+  foretold = run(tried, player, Plan { slacks }) catch _ { return proof_only(true) }
   site = state.sites.get(number) else return proof_only(true)
   spec is_as_tried = identical(Frozen.of(site.berth.ship), foretold.raising.end.pose.ship)
     and site.berth.inside == tried.inside

@@ -5,6 +5,7 @@ import ./giant
 import ./grid { Cell }
 import ./samples { hull, ready_sloop }
 import ./state { Player, Site, State }
+import ./thread { Slack }
 
 type Trouble = nothing | held | inside | spare_part
 
@@ -28,7 +29,7 @@ test "a full trial tells what the giant does once its slacks are tied" (
   for job in jobs { berth.work("ann", job) }
 
   match each(Trouble.all) {
-    :nothing => expect run(berth, Plan {}).verdict == :would_shelve
+    :nothing => expect run(berth, "di", Plan {}).verdict == :would_shelve
     :held => berth.work("bo", :hold)
     :inside => berth.work("bo", :climb_in)
     :spare_part => berth.work("bo", :make("crate", hull("#")))
@@ -48,7 +49,7 @@ test "a full trial tells what the giant does once its slacks are tied" (
   }
 
   giant.tug_bottle(edit state, 1, Moment.epoch())
-  reply = report(berth, plan)
+  reply = report(berth, "di", plan)
   expect reply.ends_with("\nThe giant would shelve this ship.\n") == state.shelf.has(1)
 
   // It also has his captions, his last picture and his reasons.
@@ -69,8 +70,8 @@ test "a short trial tells of a snag that comes before its end, and of every hold
 
   for holder in ["di", "bo"] { berth.work(holder, :hold) }
 
-  expect report(berth, Plan { arm: 1 }).ends_with(", not up\nYou stop at 1 span.\n")
-  expect report(berth, Plan { arm: 9 }).lines().last_items(6) == [
+  expect report(berth, "di", Plan { arm: 1 }).ends_with(", not up\nYou stop at 1 span.\n")
+  expect report(berth, "di", Plan { arm: 9 }).lines().last_items(6) == [
     "SNAG! jib hits crate at 18 7, marked XX.",
     "The giant wouldn't shelve this ship yet.",
     "  Not raised: main, jib",
