@@ -45,6 +45,7 @@ pub type Job =
   | fasten_sail(part: Text, mast: Text, height: Int?)
   | unfasten(part: Text)
   | tie(part: Text, knot: Int?, eye: Cell?, slack: thread.Slack)
+  | retie(slacks: thread.Slacks)
   | untie(part: Text)
   | climb_in
   | climb_out
@@ -62,6 +63,7 @@ fn Job.place(self) -> Place {
     :move(_, _) | :fasten(_, _) | :fasten_sail(_, _, _) | :unfasten(_) => :inside
     :tie(_, _, _, _) | :untie(_) | :climb_out => :inside
     :make(_, _) | :scrap(_) | :withdraw(_) | :fetch(_) | :invite(_) | :dismiss(_) => :either
+    :retie(_) => :either  // The threads' ends hang outside the neck.
     :hold | :release(_) => :either
   }
 }
@@ -86,6 +88,7 @@ spec fn Job.earns_credit(self) -> Bool {
   match self {
     :make(_, _) | :feed(_) | :move(_, _) => true
     :fasten(_, _) | :fasten_sail(_, _, _) | :tie(_, _, _, _) => true
+    :retie(slacks) => not slacks.is_empty()
     :scrap(_) | :withdraw(_) | :unfasten(_) | :untie(_) => false
     :climb_in | :climb_out | :fetch(_) | :invite(_) | :dismiss(_) | :hold | :release(_) => false
   }
@@ -124,8 +127,9 @@ pub fn Berth.work(edit self, worker: Str, job: Job) {
   // Only the owner can take away someone else's hold.
   claim every name in old @holders { @holders.has(name) or worker == name or worker == @owner }
 
-  // Only a worker who's inside can fasten or rig a part.
+  // Only a worker who's inside can fasten or rig a part, apart from changing its thread's slack.
   claim (old @inside).has(worker)
+    or (succeeds and job is :retie(slacks) and @ship.is_retied(old @ship, slacks, worker))
     or (identical(@ship.joints, old @ship.joints) and identical(@ship.threads, old @ship.threads))
 
   // No work on a part goes without credit.
@@ -177,6 +181,7 @@ fn Berth.carry_out(edit self, worker: Str, job: Job) {
     :fasten_sail(part, mast, height) => @ship.fasten_sail(part, mast, height, worker)
     :unfasten(part) => @ship.unfasten(part)
     :tie(part, knot, eye, slack) => @ship.tie(part, Thread { knot, eye, slack, by: worker })
+    :retie(slacks) => @ship.retie(slacks, worker)
     :untie(part) => @ship.untie(part)
     :climb_in => @inside.push(worker)
     :climb_out => @inside.retain(name => name != worker)

@@ -88,6 +88,18 @@ test "a sail is fastened and a thread tied just as their worker asked" {
   expect berth.ship.threads.get("main") == Thread { knot: 5, eye: Cell(13, 0), slack: 7, by: "di" }
 }
 
+test "the crew can change a slack from inside or out, and take over its thread's credit" {
+  var berth = ready_sloop()
+  job = Job.retie(Map.of_pairs([("jib", 3)]))
+  expect berth.work("eve", job) fails Refusal { .. }
+  if each(false, true) { berth.work("di", :climb_in) }
+
+  inside = berth.inside
+  berth.work("di", job)
+  expect berth.ship.threads.get("jib")?.slack == 3 and berth.inside == inside
+  expect berth.builders() == ["ann", "bo", "di"]
+}
+
 test "only the owner chooses the crew, and someone who's dismissed can do no more" {
   var berth = ready_sloop()
   expect berth.work("bo", each(:invite("eve"), :dismiss("cy"))) fails Refusal { .. }
@@ -143,10 +155,11 @@ fn random_jobs(edit rng: random.Rng, ship: Ship) -> List<Job> {
   support = rng.choice(built) else Cell(9 + rng.below(14), -1)
   anywhere = Cell(rng.below(37), rng.below(21))
   eye: Cell? = if rng.below(3) == 0 { support } else { none }
-  match rng.below(8) {
+  match rng.below(9) {
     0 => [:untie(part), :unfasten(part), :move(part, anywhere)]
     1 => [:untie(part), :unfasten(part), :withdraw(part), :scrap(part)]
     2 => [:climb_out, :make(part, random_design(edit rng, part)), :feed(part), :climb_in]
+    3 => [:retie(Map.of(ship.threads.keys().first_items(2), tied => (tied, rng.below(12))))]
     else => [
       :fasten(part, support.plus(Cell(0, 1))),
       :fasten_sail(part, "m{1 + rng.below(2)}", none),
@@ -199,6 +212,7 @@ fn note_credit(edit credits: Map<(Text, Role), Text>, worker: Str, job: Job) {
     :move(part, _) => credits[(part, :carrier)] = worker
     :fasten(part, _) | :fasten_sail(part, _, _) => credits[(part, :fastener)] = worker
     :tie(part, _, _, _) => credits[(part, :rigger)] = worker
+    :retie(slacks) => for part, _ in slacks { credits[(part, :rigger)] = worker }
     :scrap(part) => credits.retain((key, _) => key.0 != part)
     :withdraw(part) => credits.retain((key, _) => key.0 != part or key.1 == :designer)
     :unfasten(part) => credits.retain((key, _) => key != (part, :fastener))

@@ -140,6 +140,8 @@ pub fn deed(worker: Str, job: Job) -> Text {
     :fasten_sail(part, mast, _) => "fastens {part} on {mast}"
     :unfasten(part) => "unfastens {part}"
     :tie(part, _, _, slack) => "runs a thread from {part} out through the neck, with slack {slack}"
+    :retie(slacks) =>
+      "keeps a trial's slacks: {slacks.map((part, slack) => "{part} {slack}").join(", ")}"
     :untie(part) => "unties the thread on {part}"
     :climb_in => "crawls in through the neck"
     :climb_out => "crawls out"
@@ -160,7 +162,7 @@ pub fn outcome(after: Site, job: Job, now: Moment) -> Text {
     :feed(_) | :withdraw(_) | :move(_, _) => side_view(after.berth)
     :fasten(_, _) | :fasten_sail(_, _, _) => side_view(after.berth)
     :tie(_, _, _, _) => side_view(after.berth) + countdown(after, now)
-    :climb_out | :fetch(_) | :hold | :release(_) => countdown(after, now)
+    :retie(_) | :climb_out | :fetch(_) | :hold | :release(_) => countdown(after, now)
     :scrap(_) | :unfasten(_) | :untie(_) | :climb_in | :invite(_) | :dismiss(_) => ""
   }
 }
