@@ -2,6 +2,7 @@
 
 ## Open questions about the spec
 - Should someone outside the crew be able to `keep`? Its ticket says that it works wherever `try` does, and anyone at a bottle may try it, but rule 6 says that only the crew can change a ship. Rule 6 stands, so they're told "You aren't in this crew", and can keep the same trial once they've been invited.
+- Should a trial that has been kept outlast a plain `try`? The ticket's first case mentions a second `keep` after one, but its rule and its fourth case say that any accepted trial replaces the last. The rule stands, so a second `keep` works before that `try`, and has nothing to keep after it.
 
 ## Rules that must always hold
 1. No part passes through glass or another part, on the way in or while it swings upright.

@@ -6,6 +6,7 @@ import ./giant
 import ./news { Notice }
 import ./refusal { Refusal }
 import ./state { Site, State }
+import ./trial { Tried }
 import ./views
 
 // Each owner's quotas.
@@ -51,6 +52,7 @@ pub fn run(edit state: State, player: Str, action: Action, now: Moment) -> Text 
     :visit(number) => visit(edit state, player, number, now)
     :abandon(number) => abandon(edit state, player, number)
     :work(job) => work(edit state, player, job, now)
+    :keep(last_trial) => keep(edit state, player, last_trial, now)
     :say(text) => {
       line = "{player} says: {text}"
       state.news.post(Notice { audience: :everyone, author: player, line })
@@ -95,6 +97,17 @@ fn abandon(edit state: State, player: Str, number: Int) -> Text {
   line = "The giant sighs, and rinses out bottle {number}."
   state.news.post(Notice { audience: :at_bottle(number), author: player, line })
   "{line}\n"
+}
+
+fn keep(edit state: State, player: Str, last_trial: Tried?, now: Moment) -> Text {
+  nothing = Refusal("There's nothing to keep. Try some slacks first.")
+  tried = last_trial else fail nothing
+  if tried.slacks.is_empty() or state.whereabouts(player) != tried.bottle { fail nothing }
+
+  // Anyone who can try is told of a lost thread, though only the crew may go on to do the job.
+  (_, site) = state.site_at_hand(player)
+  site.berth.ship.check_threads(tried.slacks.keys())
+  work(edit state, player, :retie(tried.slacks), now)
 }
 
 fn work(edit state: State, player: Str, job: Job, now: Moment) -> Text {

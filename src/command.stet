@@ -6,7 +6,7 @@ import ./grid { Cell }
 import ./help { Topic }
 import ./refusal { Refusal }
 import ./thread
-import ./trial { Plan }
+import ./trial { Plan, Tried }
 import ./words { name }
 
 const max_title_chars = 40
@@ -24,9 +24,11 @@ pub type Action =
   | visit(number: Int)
   | abandon(number: Int)
   | work(Job)
+  | keep(Tried?)
   | say(Text)
 
-pub type Command = ask(Query) | act(Action) | try_out(Plan) | quit
+// `keep` becomes an action once the connection has added its last trial.
+pub type Command = ask(Query) | act(Action) | try_out(Plan) | keep | quit
 
 pub fn parse(line: Str) -> Command {
   (first, rest) = first_word(line)
@@ -50,6 +52,7 @@ pub fn parse(line: Str) -> Command {
     ("visit", [number]) => :act(:visit(ordinal(number, "A bottle's number")))
     ("abandon", [number]) => :act(:abandon(ordinal(number, "A bottle's number")))
     ("try", _) => :try_out(parse_try(arguments))
+    ("keep", []) => :keep
     else => :act(:work(parse_job(verb, arguments)))
   }
 }

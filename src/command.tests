@@ -2,8 +2,9 @@ expect parse("  BEGIN  Flask  The Merry  Widow ") == :act(:begin(:flask, "The Me
 expect parse("fasten Jib on main at 2") == :act(:work(:fasten_sail("jib", "main", 2)))
 expect parse("tie main") == :act(:work(:tie("main", none, none, 0)))
 expect parse("tie main slack 3 via 20 1 at 5") == :act(:work(:tie("main", 5, Cell(20, 1), 3)))
-expect parse(each("help threads", "help tie")) == :ask(:help(:threads))
+expect parse(each("help threads", "help tie", "help keep")) == :ask(:help(:threads))
 expect parse("feed") fails Refusal { reason: "Write it as: feed PART" }
+expect parse("KEEP") == :keep
 expect parse(each("try", "try 40")) == :try_out(Plan {})
 
 expect parse("try 1 Jib 0 main 40")

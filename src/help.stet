@@ -68,6 +68,7 @@ const threads = """
     tie PART [at HEIGHT] [via X Y] [slack SPANS]   rig a mast or a sail
     untie PART                 take its thread off
     try [SPANS] [PART SLACK ...]   see at once what the giant's tug would do
+    keep                       tie the slacks that your last trial named
 
   The giant draws all the threads together, by up to {thread.reach} spans. A span is a cell.
   A thread pulls nothing until its slack is gone, so slack sets what moves first.
@@ -81,7 +82,8 @@ const threads = """
   Anyone at a bottle may try it. Nobody else sees that, and it changes nothing.
   "try 4" stops after 4 spans, and "try jib 3 main 0" uses those slacks, just for
   that trial. You're told when each thread goes taut, and how many spans get its
-  part up. To keep a slack that works, tie the thread again with it.
+  part up. If you're in the crew and its slacks work, type keep, from inside or
+  out. Each thread that it named gets that slack, at the same knot and eye.
 
   """
 

@@ -636,9 +636,13 @@ test "of three who ask for an address's last bottle at once, only one gets it" {
 // Signs these players up. Then ann builds a raft that's ready for the shelf, and climbs out.
 fn rig_raft(players: [Str]) {
   for player in players { sign_up(player) }
+  rig_another_raft()
+}
+
+fn rig_another_raft(rigging: Str = "tie s") {
   _ = play("ann", ["begin flask Raft", "hull k ######", "mast m 4", "sail s left 1 2", "feed k"])
   _ = play("ann", ["in", "fasten k 12 0", "out", "feed m", "feed s", "in", "fasten m 14 1"])
-  _ = play("ann", ["fasten s on m", "tie s", "out"])
+  _ = play("ann", ["fasten s on m", rigging, "out"])
 }
 
 fn expect_no_tug(delay: Duration) {
@@ -886,5 +890,130 @@ test "a trial doesn't bring the giant back, and needs nothing saved" {
     expect_ending("try s 0", ["The giant would shelve this ship."])
     scenarios.set_disk_fault(:ok)
     expect await_tug("ann") == ""
+  })
+}
+
+// ## Keeping a trial's slacks
+
+const nothing_to_keep = "! There's nothing to keep. Try some slacks first.\n"
+
+// What ann sees of each thread, as in "s: tied slack 2".
+fn threads_seen(look: Str = "look") -> List<Text> {
+  send("ann", look).lines().filter_map(line => {
+    rigging = try line.cut_text("; tied").1
+    "{line.trim().cut(':').0}: tied{rigging}"
+  })
+}
+
+test "a slack that's kept leaves the cutter its eye, and the ship goes up as it did in the trial" {
+  with_server(() => {
+    sign_up("ann")
+    _ = play("ann", send("ann", "help example").lines()[2..])
+    tried = play("ann", ["hold", "try spanker 5"])
+    kept = "ann keeps a trial's slacks: spanker 5.\nThe giant waits for: ann.\n"
+    for _ in 0..2 { expect send("ann", "keep") == kept }
+
+    expect threads_seen() == ["jib: tied slack 0", "spanker: tied via 26 1 slack 5"]
+    expect send("ann", "look").contains("Inside: nobody.")
+    expect send("ann", "try") == tried
+    expect send("ann", "keep") == nothing_to_keep  // That was a trial too, and named no slacks.
+  })
+}
+
+test "a short trial can be kept from inside, and a refused one doesn't replace it" {
+  with_server(() => {
+    rig_raft(["ann"])
+    _ = play("ann", ["hold", "in", "tie m at 2 slack 20", "try 3 s 2 m 7"])
+    expect send("ann", each("try s 41", "try s 9 k 1")).starts_with("! ")
+    expect send("ann", "keep")
+      == "ann keeps a trial's slacks: s 2, m 7.\nThe giant waits for: ann.\n"
+    expect threads_seen() == ["m: tied at 2 slack 7", "s: tied slack 2"]
+    expect send("ann", "look").contains("Inside: ann.")
+    expect play("ann", ["try m 1 s 0", "keep"]).starts_with("ann keeps a trial's slacks: m 1, s 0.")
+  })
+}
+
+test "keeping a slack brings the giant back, and earns a place on the plaque" {
+  with_server(() => {
+    for player in ["ann", "bo"] { sign_up(player) }
+    rig_another_raft("tie s slack 36")
+    expect await_tug("ann").count("NOT YET") == 1
+    expect await_tug("ann") == ""
+
+    _ = play("ann", ["invite bo"])
+    expect play("bo", ["visit 1", "try s 35", "keep"])
+      .starts_with("bo keeps a trial's slacks: s 35.\nThe giant tugs in ")
+    expect listen("ann") == "* bo keeps a trial's slacks: s 35.\n"
+    expect_raft_shelved_by("ann, bo")
+    expect send("ann", "look").contains("raised at tug 2,")
+  })
+}
+
+test "there's nothing to keep before a trial, after a plain one or on a new connection" {
+  with_server(() => {
+    rig_raft(["ann"])
+    _ = play("ann", ["hold"])
+    expect send("ann", "keep") == nothing_to_keep
+    _ = play("ann", ["try s 3", "try"])
+    expect send("ann", "keep") == nothing_to_keep
+
+    _ = play("ann", ["try s 3"])
+    expect send("ann", "keep s") == "! Write it as: keep\n"
+    _ = play("ann", ["quit"])
+    scenarios.close("ann")
+    log_in("ann", "ann")
+    expect send("ann", "keep") == nothing_to_keep
+    expect threads_seen() == ["s: tied slack 0"]
+  })
+}
+
+test "a trial can only be kept at its own bottle" {
+  with_server(() => {
+    sign_up("ann")
+    for _ in 0..2 {
+      rig_another_raft()
+      _ = play("ann", ["hold"])
+    }
+
+    _ = play("ann", ["try s 3", "visit 1"])
+    expect send("ann", "keep") == nothing_to_keep
+    _ = play("ann", ["visit 2", "keep"])
+    expect threads_seen("look 1") == ["s: tied slack 0"]
+    expect threads_seen("look 2") == ["s: tied slack 3"]
+  })
+}
+
+test "nothing is kept while a thread is missing, and what's kept outlasts a restart" {
+  with_server(() => {
+    rig_raft(["ann"])
+    _ = play("ann", ["hold", "in", "tie m", "try s 2 m 7", "untie m"])
+    expect send("ann", "keep") == "! There's no thread on m.\n"
+    expect threads_seen() == ["s: tied slack 0"]
+
+    _ = play("ann", ["tie m at 3", "keep"])
+    restart_with(["ann"])
+    expect threads_seen() == ["m: tied at 3 slack 7", "s: tied slack 2"]
+  })
+}
+
+test "only the crew can keep a trial, though anyone can make one" {
+  with_server(() => {
+    rig_raft(["ann", "bo"])
+    _ = play("ann", ["hold"])
+    _ = play("bo", ["visit 1"])
+    expect send("bo", "keep") == nothing_to_keep
+
+    outsider = "! You aren't in this crew. Ask ann to invite you.\n"
+    _ = play("bo", ["try s 3"])
+    expect send("bo", "keep") == outsider
+    _ = play("ann", ["invite bo", "dismiss bo"])
+    expect send("bo", "keep").ends_with(outsider)
+    expect threads_seen() == ["s: tied slack 0"]
+
+    _ = play("ann", ["in", "untie s"])
+    expect send("bo", "keep").ends_with("! There's no thread on s.\n")
+    _ = play("ann", ["tie s", "invite bo"])
+    _ = play("bo", ["keep"])
+    expect threads_seen() == ["s: tied slack 3"]
   })
 }

@@ -352,7 +352,7 @@ pub fn Ship.retie(edit self, slacks: Slacks, by: Str) {
   }
 }
 
-fn Ship.check_threads(self, names: [Text]) {
+pub fn Ship.check_threads(self, names: [Text]) {
   for name in names {
     if not @threads.has(name) { fail Refusal("There's no thread on {name}.") }
   }

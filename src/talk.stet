@@ -15,7 +15,7 @@ import ./help
 import ./news { Notice }
 import ./refusal { Refusal }
 import ./state { database, State }
-import ./trial
+import ./trial { Plan, Tried }
 import ./views
 
 const max_line_size = 512
@@ -47,14 +47,17 @@ pub fn handle_connection(edit connection: listener.Connection) {
   player = gate.admit(edit connection) else return
   connection.send("Welcome to the yard, {player}.\n{help.first_steps}")
   connection.idle_timeout = 1h
-  var seen = database.state().news.latest()
+  var seen = database.state().news.latest(), last_trial: Tried? = none
   loop {
     for notice in take_news(player, edit seen) {
       send_paced(edit connection, telling(player, notice))
     }
 
     line = next_line(edit connection, seen) else continue
-    reply = respond(player, address, line) catch refusal { ["! {refusal.reason}\n"] }
+    reply = respond(player, address, line, edit last_trial) catch refusal {
+      ["! {refusal.reason}\n"]
+    }
+
     pieces = reply else return connection.send("Fair winds.\n")
     send_paced(edit connection, pieces)
   }
@@ -106,7 +109,7 @@ fn next_line(edit connection: listener.Connection, seen: Int) -> Text? {
 }
 
 // Returns none if the player quits.
-fn respond(player: Str, address: Str, line: Str) -> List<Text>? {
+fn respond(player: Str, address: Str, line: Str, edit last_trial: Tried?) -> List<Text>? {
   if not rate.spend(commands, player, 1) { fail Refusal("Steady on. Try that again in a moment.") }
   match command.parse(line) {
     :ask(query) => views.answer(database.state(), player, query, Clock.now())
@@ -117,19 +120,22 @@ fn respond(player: Str, address: Str, line: Str) -> List<Text>? {
 
       [act(player, action)]
     }
-    :try_out(plan) => [try_out(player, plan)]
+    :try_out(plan) => [try_out(player, plan, edit last_trial)]
+    :keep => [act(player, :keep(last_trial))]
     :quit => none
   }
 }
 
 // A large ship's raising is slow, so another thread works it out while this one serves others.
-fn try_out(player: Str, plan: trial.Plan) -> Text {
+fn try_out(player: Str, plan: Plan, edit last_trial: Tried?) -> Text {
   // A trial changes nothing in the yard.
   claim never uses saved_state.Database.change
 
-  (_, site) = database.state().site_at_hand(player)
-  cores.compute(() => trial.report(site.berth, player, plan))
+  (bottle, site) = database.state().site_at_hand(player)
+  reply = cores.compute(() => trial.report(site.berth, player, plan))
     else fail Refusal("That trial was cut short. Try again later.")
+  last_trial = Tried { bottle, slacks: plan.slacks }
+  reply
 }
 
 // The reply only comes once the action is on disk.

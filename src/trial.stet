@@ -10,6 +10,9 @@ import ./tug { Raising }
 
 pub data Plan { arm: Arm = thread.reach, slacks: Slacks = Map() }
 
+// What a connection remembers of its last trial, for `keep`.
+pub data Tried { bottle: Int, slacks: Slacks }
+
 pub type Verdict = stopped_short | would_shelve | would_not_shelve(List<Hindrance>)
 
 pub data Trial { raising: Raising, verdict: Verdict }
