@@ -1017,3 +1017,68 @@ test "only the crew can keep a trial, though anyone can make one" {
     expect threads_seen() == ["s: tied slack 3"]
   })
 }
+
+test "like a tie, keeping the slack that you last tied doesn't bring the giant back" {
+  with_server(() => {
+    for player in ["ann", "bo"] { sign_up(player) }
+    rig_another_raft("tie s slack 36")
+    expect await_tug("ann").contains("NOT YET")
+    expect play("ann", ["invite bo", "try s 36", "keep"]) == "ann keeps a trial's slacks: s 36.\n"
+    expect await_tug("ann") == ""
+
+    _ = play("bo", ["visit 1", "try s 36", "keep"])
+    expect await_tug("ann").contains("NOT YET")
+  })
+}
+
+test "each of a player's connections keeps its own trial, wherever the other has taken them" {
+  with_server(() => {
+    rig_raft(["ann"])
+    _ = play("ann", ["hold", "try s 3"])
+    log_in("again", "ann")
+    expect send("again", "keep") == nothing_to_keep
+    _ = play("again", ["try s 4", "begin flask Tub"])
+    expect send("ann", "keep") == nothing_to_keep
+
+    _ = play("again", ["visit 1"])
+    for (connection, slack) in [("ann", 3), ("again", 4)] {
+      _ = play(connection, ["keep"])
+      expect threads_seen() == ["s: tied slack {slack}"]
+    }
+  })
+}
+
+test "a trial can't be kept once its ship is shelved or abandoned" {
+  with_server(() => {
+    rig_raft(["ann"])
+    _ = play("ann", ["try s 3"])
+    if each(false, true) { expect_raft_shelved_by("ann") } else { _ = play("ann", ["abandon 1"]) }
+    expect send("ann", "keep").starts_with("! You aren't at an unfinished bottle.")
+
+    rig_another_raft()
+    expect send("ann", "keep") == nothing_to_keep
+  })
+}
+
+test "when two keep their trials as a third unties a thread, each is kept whole or not at all" {
+  with_server(() => {
+    rig_raft(["ann", "bo", "cy"])
+    _ = play("ann", ["hold", "invite bo", "invite cy", "in", "tie m", "try s 1 m 1"])
+    _ = play("bo", ["visit 1", "try m 2 s 2"])
+    _ = play("cy", ["visit 1", "in"])
+    is_untied = each(false, true)
+    lines = [("ann", "keep"), ("cy", if is_untied { "untie m" } else { "out" }), ("bo", "keep")]
+    replies = simulate(only: [], () => tasks.map(lines, ((who, line)) => send(who, line)))
+
+    kept = [("ann", 0, 1), ("bo", 2, 2)].filter_map(((who, i, slack)) => {
+      is_kept = replies[i].lines().any(line => line.starts_with("{who} keeps"))
+      expect is_kept or (is_untied and replies[i].contains("! There's no thread on m.\n"))
+      if is_kept { slack } else { none }
+    })
+
+    parts: List<Text> = if is_untied { ["s"] } else { ["m", "s"] }
+    slacks: List<Int> = if kept.is_empty() { [0] } else { kept }
+    seen = threads_seen()
+    expect slacks.any(slack => seen == parts.map(part => "{part}: tied slack {slack}"))
+  })
+}

@@ -9,12 +9,8 @@ import ./thread { Slack }
 
 type Trouble = nothing | held | inside | spare_part
 
-test "a full trial tells what the giant does once its slacks are tied" (
-  jib: Slack?,
-  main: Slack?,
-  fore: Slack?,
-) {
-  // The foremast lies over the mainmast, so it has to go up first.
+// The foremast lies over the mainmast, so it has to go up first.
+fn two_master() -> Berth {
   var berth = ready_sloop()
   jobs = [
     Job.make("fore", design.parse_mast("5", "right", "3")),
@@ -28,6 +24,15 @@ test "a full trial tells what the giant does once its slacks are tied" (
   ]
   for job in jobs { berth.work("ann", job) }
 
+  berth
+}
+
+test "a full trial tells what the giant does once its slacks are tied" (
+  jib: Slack?,
+  main: Slack?,
+  fore: Slack?,
+) {
+  var berth = two_master()
   match each(Trouble.all) {
     :nothing => expect run(berth, "di", Plan {}).verdict == :would_shelve
     :held => berth.work("bo", :hold)
@@ -57,6 +62,20 @@ test "a full trial tells what the giant does once its slacks are tied" (
   expect captions(reply) == captions(footage.frames.join(""))
   expect footage.frames.last() is some(last) and reply.contains(last)
   expect footage.verdict.lines().all(line => line.starts_with("\"") or reply.lines().has(line))
+}
+
+test "a plain trial after a keep replies as a full trial of those slacks did" (
+  named: List<(u8, Slack)>,
+) {
+  slacks = Map.of(named, ((part, slack)) => ("{["fore", "jib", "main"][part % 3]}", slack))
+  if slacks.is_empty() { return }
+
+  var state = State {}
+  state.players.insert("di", Player { password_hash: "", at: 1 })
+  state.sites.insert(1, Site { berth: two_master() })
+  _ = actions.run(edit state, "di", :keep(Tried { bottle: 1, slacks }), Moment.epoch())
+  expect report(state.site_at_hand("di").1.berth, "bo", Plan {})
+    == report(two_master(), each("di", "bo"), Plan { slacks })
 }
 
 fn captions(text: Str) -> Text {

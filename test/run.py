@@ -59,6 +59,17 @@ def build_hedgehog(ann):
     ann.read_until("! A ship has at most 40 parts.")
 
 
+def keep_every_slack(ann, crowd):
+    """Gives the sails threads too, and then changes the slack of every thread at once."""
+    ann.work("in", *[f"tie sail{i}" for i in range(12)], "out")
+    slacks = [f"{kind}{i} {2 * i + 1}" for kind in ["sail", "mast"] for i in range(12)]
+    ann.send(f"try {' '.join(slacks)}\r\nkeep")
+    news = f"ann keeps a trial's slacks: {', '.join(slacks)}.\n"
+    ann.read_until(news)
+    for fan in crowd:
+        fan.read_until(f"* {news}")
+
+
 def try_all_at_once(crowd, passerby, rounds=20):
     """If each of the passerby's commands waited for a round of trials, they'd finish last."""
     start = time.monotonic()
@@ -85,6 +96,7 @@ try:
         fan.read_until("Crew: ann.")
 
     ann.work("hold", "in", *[f"tie mast{i} slack {2 * i}" for i in range(12)], "out")
+    keep_every_slack(ann, crowd)
     try_all_at_once(crowd, Player("signup", "bo"))
     ann.work("release")
     for player in [ann] + crowd:
