@@ -36,7 +36,7 @@ That lists the commands for the ship above, and `help` has the rest. A refusal b
 
 The connection isn't encrypted, since players have to be able to use a plain client, so passwords cross it in the clear. A password can't be changed or reset. Sign-up refuses one that isn't UTF-8, but an older account with such a password stays weak: where it has a byte that isn't UTF-8, any other such byte will do.
 
-The giant draws all the threads in one fist, so the puzzle is in their slack: masts that lie over each other have to rise in the right order, before his arm runs out. `try` shows at once what his tug would do, with any slacks that you like. He shelves a ship as soon as he can, so type `hold` while there's more to add, and `release` when you're ready.
+The giant draws all the threads in one fist, so the puzzle is in their slack: masts that lie over each other have to rise in the right order, before his arm runs out. `try` shows at once what his tug would do, with any slacks that you like, and `keep` ties the ones that you last tried. He shelves a ship as soon as he can, so type `hold` while there's more to add, and `release` when you're ready.
 
 ## Memory and limits
 The yard and the shelf are held in memory, as well as saved on disk. A small ship on the shelf takes about 8 KB with its film, and one of 40 parts about 15 KB. So an address may only try to begin 100 bottles an hour, over all of its accounts and connections: 100 at once, and then one more every 36 seconds. That slows the shelf's growth, but doesn't cap it.
@@ -66,12 +66,16 @@ These stop at the geometry. Where a knot is at a given notch, and how long its r
 - No change to the yard shelves a ship that has an unconnected part or a worker inside, or takes a bottle away with a worker in it.
 - A worker counts as inside from climbing in until they climb out, are fetched or are dismissed.
 - No change alters or removes a ship on the shelf. Its plaque has just the names that are recorded for its parts, joints and threads, each once and in order.
-- Whoever makes, feeds, moves, fastens or ties a part is a builder once that job is done. A part's feeder and carrier are whoever fed it and last moved it. Withdrawing it forgets both, and no other job changes either, nor does one that's refused.
+- Whoever makes, feeds, moves, fastens or ties a part, or keeps a slack, is a builder once that job is done. A part's feeder and carrier are whoever fed it and last moved it. Withdrawing it forgets both, and no other job changes either, nor does one that's refused.
 - A bottle's film changes only when the giant tugs that bottle or its owner abandons it, and so only while it's unfinished. That a shelved ship's number isn't given to a new bottle is only tested.
 
 **Trials**
 - A trial changes nothing in the yard.
-- A trial raises the ship with the slacks that it was given, and nothing else changed. A full one finds that the giant would shelve it exactly when he does, if he comes to a bottle with that ship and the same workers and holds. That he comes, that a trial is accepted and the words of its reply are only tested.
+- A trial raises the ship as if its player had tied the slacks that it was given, with nothing else changed. A full one finds that the giant would shelve it exactly when he does, if he comes to a bottle with that ship and the same workers and holds. That he comes, that a trial is accepted and the words of its reply are only tested.
+- `keep` gives each thread that its trial named that slack, as tied by the player, at that trial's bottle. It changes no knot, eye, part, worker or hold, and no other thread or bottle. If it's refused, it changes nothing.
+- If nothing else has changed, a player's plain `try` after their `keep` replies just as their full trial of those slacks did.
+
+Which trial a connection remembers, when `keep` is accepted, its reply and when it brings the giant are only tested.
 
 **Holds**
 - No change to the yard tugs or shelves a held bottle.

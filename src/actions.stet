@@ -100,6 +100,19 @@ fn abandon(edit state: State, player: Str, number: Int) -> Text {
 }
 
 fn keep(edit state: State, player: Str, last_trial: Tried?, now: Moment) -> Text {
+  // It sets every slack that the trial named, at that trial's bottle, and changes nothing else of
+  // that berth, nor any other.
+  claim if succeeds {
+    last_trial is some(trial)
+      and state.sites.differs_only_at(old state.sites, trial.bottle)
+      and (old state).sites.row(trial.bottle) is some(was)
+      and state.sites.row(trial.bottle) is some(left)
+      and left.berth.ship.is_retied(was.berth.ship, trial.slacks, player)
+      and left.berth.differs_only_in_ship(was.berth)
+  }
+
+  claim if fails { identical(state, old state) }
+
   nothing = Refusal("There's nothing to keep. Try some slacks first.")
   tried = last_trial else fail nothing
   if tried.slacks.is_empty() or state.whereabouts(player) != tried.bottle { fail nothing }

@@ -98,6 +98,10 @@ spec fn Berth.is_handled_by(self, part: Str, feeder: Text?, carrier: Text?) -> B
   @feeders.get(part) == feeder and @carriers.get(part) == carrier
 }
 
+pub spec fn Berth.differs_only_in_ship(self, was: Berth) -> Bool {
+  identical(self, Berth { ..was, ship: @ship })
+}
+
 pub fn Berth.new(title: Str, kind: Bottle, owner: Str) -> Berth {
   Berth { title, owner, crew: [owner], ship: Ship(kind) }
 }
@@ -131,6 +135,16 @@ pub fn Berth.work(edit self, worker: Str, job: Job) {
   claim (old @inside).has(worker)
     or (succeeds and job is :retie(slacks) and @ship.is_retied(old @ship, slacks, worker))
     or (identical(@ship.joints, old @ship.joints) and identical(@ship.threads, old @ship.threads))
+
+  // Any of the crew can retie threads that are there. That sets all of their slacks or none, and
+  // changes nothing else.
+  claim if job is :retie(slacks) {
+    if (old @crew).has(worker) and every part, _ in slacks { (old @ship).threads.has(part) } {
+      succeeds and @ship.is_retied(old @ship, slacks, worker) and @differs_only_in_ship(old self)
+    } else {
+      fails and identical(self, old self)
+    }
+  }
 
   // No work on a part goes without credit.
   claim if succeeds and job.earns_credit() { @is_builder(worker) }

@@ -342,10 +342,18 @@ pub spec fn Ship.is_retied(self, was: Ship, slacks: Slacks, by: Str) -> Bool {
 
 // Ties some threads again with other slacks, at the knots and eyes that they have.
 pub fn Ship.retie(edit self, slacks: Slacks, by: Str) {
-  claim if succeeds { @is_retied(old self, slacks, by) }
+  claim succeeds == every part, _ in slacks { (old @threads).has(part) }
+  claim if succeeds { @is_retied(old self, slacks, by) } else { identical(self, old self) }
 
   @check_threads(slacks.keys())
   for part, slack in slacks {
+    invariant @threads.keys() == (old @threads).keys()
+    invariant every name, was in old @threads {
+      done = if _rest.has(name) { none } else { slacks.get(name) }
+      @threads.get(name)
+        == if done is some(spans) { Thread { ..was, slack: spans, by } } else { was }
+    }
+
     edit tied = @threads.get(part) else panic("each of these parts has a thread")
     tied.slack = slack
     tied.by = by

@@ -4,6 +4,7 @@ import ./berth { Berth, Hindrance }
 import ./film
 import ./giant
 import ./refusal { Refusal }
+import ./ship { Ship }
 import ./state { State }
 import ./thread { Arm, Slacks }
 import ./tug { Raising }
@@ -41,8 +42,7 @@ pub fn run(berth: Berth, player: Str, plan: Plan) -> Trial {
 // Returns the reply.
 pub fn report(berth: Berth, player: Str, plan: Plan) -> Text {
   Trial { raising, verdict } = run(berth, player, plan)
-  threads = berth.ship.parts.filter_map((part, _) => thread_line(raising, part))
-  film.in_one_frame(raising) + threads.join("") + match verdict {
+  film.in_one_frame(raising) + thread_lines(raising) + match verdict {
     :stopped_short => "You stop at {plan.arm.with_noun("span", "spans")}.\n"
     :would_shelve => "The giant would shelve this ship.\n"
     :would_not_shelve(hindrances) => {
@@ -50,6 +50,10 @@ pub fn report(berth: Berth, player: Str, plan: Plan) -> Text {
       film.objections(raising.snag, "The giant wouldn't shelve this ship yet.", hindrances) + held
     }
   }
+}
+
+fn thread_lines(raising: Raising) -> Text {
+  raising.end.pose.ship.parts.filter_map((part, _) => thread_line(raising, part)).join("")
 }
 
 fn thread_line(raising: Raising, part: Str) -> Text? {
@@ -81,4 +85,29 @@ pub fn foretells_the_giant(
 
   giant.tug_bottle(edit state, number, now)
   proof_only(not is_as_tried or state.shelf.has(number) == (foretold.verdict is :would_shelve))
+}
+
+// Proves that a plain trial after a player has kept some slacks replies as their full trial of
+// those slacks did. Nothing calls this.
+pub fn is_the_same_once_kept(edit berth: Berth, player: Str, slacks: Slacks) -> Bool fails nothing {
+  claim result
+
+  tried = run(berth, player, Plan { slacks }) catch _ { return true }
+  before = report(berth, player, Plan { slacks }) catch _ { return true }
+  berth.work(player, :retie(slacks)) catch _ { return true }
+  kept = run(berth, player, Plan {}) catch _ { return false }
+  proof has_same_threads(tried.raising.end.pose.ship, kept.raising.end.pose.ship)
+  prove identical(kept.raising.end.pose.ship, tried.raising.end.pose.ship)
+  prove identical(kept.raising, tried.raising)
+  prove identical(kept.verdict, tried.verdict)
+  after = report(berth, player, Plan {}) catch _ { return false }
+  after == before
+}
+
+proof fn has_same_threads(one: Ship, other: Ship) {
+  require one.threads.keys() == other.threads.keys()
+  require every part, tied in one.threads { other.threads.get(part) == tied }
+  claim identical(one.threads, other.threads)
+
+  maps_go_by_entries()
 }
