@@ -344,6 +344,9 @@ pub spec fn Ship.is_retied(self, was: Ship, slacks: Slacks, by: Str) -> Bool {
 pub fn Ship.retie(edit self, slacks: Slacks, by: Str) {
   claim succeeds == every part, _ in slacks { (old @threads).has(part) }
   claim if succeeds { @is_retied(old self, slacks, by) } else { identical(self, old self) }
+  claim if succeeds and not slacks.is_empty() {
+    any _, tied in @threads { tied.by == by }
+  }
 
   @check_threads(slacks.keys())
   for part, slack in slacks {
