@@ -44,50 +44,51 @@ The yard and the shelf are held in memory, as well as saved on disk. A small shi
 A trial of a 40-part ship with 22 masts takes about 25 ms. Trials take turns on the machine's other cores, so no other kind of command waits for them.
 
 ## What's proved
-The proofs don't rule out a panic, which saves nothing, and they trust the library's store.
+A job is one command's work on a bottle, such as `feed`, `tie`, `in` or `hold`. What's proved of a job is what it does to that bottle. That a typed line becomes the right job, and that the changed bottle is put back in the yard, are only tested. The proofs don't rule out a panic, which saves nothing, and they trust the library's store.
 
 **Parts**
 - No part is ever in the glass, shares a cell with another part or crosses one between cells.
 - Between tugs, every part that was fed is wholly past the mouth, in the folded shape of its design. A move takes it where it was sent, and moves nothing else.
-- Between tugs, a part with a joint is in the bottle, and lies edge to edge with what holds it: a sail with a mast, and anything else with a hull section. It stays there until it's unfastened.
-- Each joint leads to a part nearer the first hull section. There's only one of those, and it's in the putty.
+- Between tugs, a fastened part is in the bottle, and lies edge to edge with what holds it: a sail with a mast, and anything else with a hull section. It stays there until it's unfastened.
+- The fastened parts make one ship: each is connected, through whatever holds it, to the same hull section in the putty.
 
 **Threads**
-- At every step of a raising, a held thread's route from its knot to the ring, plus what the giant has drawn, is no more than its length as it was rigged. He holds it until its part is up.
+- No thread stretches. At every step of a raising, its route from its knot to the ring in the neck, plus what the giant has drawn out, is no more than its length as it was tied. He only lets go of it once its part is up.
 - A part only moves in a step in which a thread has no slack at all. That thread is on the part itself, on its mast, or on one of that mast's sails.
-- A part only takes a step if the giant could draw a thread taut again at the end of it, within his reach and without stretching a thread whose knot went the other way. He never draws beyond his reach.
-- A mast that rises takes its sails with it, to the notch at which their knots are measured.
+- A part only takes a step if the giant can draw a thread through all of that step, without running out of arm or stretching a thread that the step pulls back in. He never draws beyond his reach.
+- A mast that rises takes its sails with it, and their knots are measured at its new angle.
 - The ring is in the neck of every bottle, with a clear run to the mouth.
 
-These stop at the geometry. Where a knot is at a given notch, and how long its route is, are only tested.
+Where a knot is at a given angle, and how long its route is, are only tested. A route is measured in straight lines, even through parts and glass.
 
 **Finishing**
-- The giant shelves a ship exactly when it isn't held, nothing snagged, nobody is inside, it has a sail, and every part has a joint, is all the way up and is wholly past the mouth. Any other tug leaves the ship as it was.
+- When the giant comes to a bottle, he shelves its ship if and only if it isn't held, nothing snags, nobody is inside, it has a sail, and every part is fastened, all the way up and wholly past the mouth. Otherwise he leaves the ship as it was.
 - No change to the yard shelves a ship that has an unconnected part or a worker inside, or takes a bottle away with a worker in it.
-- A worker counts as inside from climbing in until they climb out, are fetched or are dismissed.
+- A worker who climbs in counts as inside, and only `out`, `fetch` or `dismiss` can end that. That those do end it is only tested.
 - No change alters or removes a ship on the shelf. Its plaque has just the names that are recorded for its parts, joints and threads, each once and in order.
-- Whoever makes, feeds, moves, fastens or ties a part, or keeps a slack, is a builder once that job is done. A part's feeder and carrier are whoever fed it and last moved it. Withdrawing it forgets both, and no other job changes either, nor does one that's refused.
-- A bottle's film changes only when the giant tugs that bottle or its owner abandons it, and so only while it's unfinished. That a shelved ship's number isn't given to a new bottle is only tested.
+- Whoever makes, feeds, moves, fastens or ties a part, or keeps a slack, is a builder once that job is done, though later work can take that credit away. A part's feeder and carrier are whoever fed it and last moved it. Withdrawing it forgets both, and no other job changes either, nor does one that's refused.
+- A bottle's film, which `replay` shows, changes only when the giant tugs that bottle or its owner abandons it, and so only while it's unfinished. That a shelved ship's number isn't given to a new bottle is only tested.
 
 **Trials**
-- A trial changes nothing in the yard.
-- A trial raises the ship as if its player had tied the slacks that it was given, with nothing else changed. A full one finds that the giant would shelve it exactly when he does, if he comes to a bottle with that ship and the same workers and holds. That he comes, that a trial is accepted and the words of its reply are only tested.
+- A trial, by `try`, changes nothing in the yard.
+- A trial raises the ship as if its player had tied the slacks that they named, with nothing else changed.
+- A full trial, which doesn't stop short, agrees with the giant on whether he'd shelve the ship, given those slacks and the same workers and holds.
 - `keep` gives each thread that its trial named that slack, as tied by the player, at that trial's bottle. It changes no knot, eye, part, worker or hold, and no other thread or bottle. If it's refused, it changes nothing.
 - If nothing else has changed, a player's plain `try` after their `keep` replies just as their full trial of those slacks did.
 
-Which trial a connection remembers, when `keep` is accepted, its reply and when it brings the giant are only tested.
+When `try` and `keep` are accepted, the words of their replies, which trial a connection remembers and when `keep` brings the giant are only tested.
 
 **Holds**
 - No change to the yard tugs or shelves a held bottle.
 - A hold lasts from when its holder puts it on until it's released or they're dismissed. Every holder is in the crew, and only the owner can lift someone else's hold.
 
 **Players**
-- No command changes a bottle unless its player is in the crew, and only the owner can choose the crew or abandon it. Commands run under the name that the gate admitted.
+- No command changes a bottle unless its player is in the crew, and only the owner can choose the crew or abandon it. Every command that changes the yard runs under the name that its player signed in with. Checking their password is only tested.
 - Only a command, a sign-up or the giant changes the yard. A sign-up touches no bottle, and is refused if the name is taken.
 - No change to the yard alters anyone's stored password, or removes an account.
 - The only command that brings a bottle into the yard is `begin`, and it brings one at most. How often an address may use it is only tested.
-- An action is confirmed only once the store has reported it saved.
-- The reply or refusal that's worked out for a query, a trial or an action doesn't depend on anyone's stored password, and nor does the news or the bottle that an action leaves. That doesn't cover the gate, the code that sends replies, or timing.
+- A command that changes the yard is confirmed only once the store has reported it saved.
+- Nobody's stored password has any effect on a command's reply, its news or the bottle that it leaves. That doesn't cover signing up or in, the code that sends replies, or timing.
 
 ## What's checked as it runs
 - A part enters and leaves in the open air, and moves at most one cell at a time, so it can't jump through anything. It's proved that each change to a layout keeps to this, but only because a step that didn't would panic.
