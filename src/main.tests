@@ -640,9 +640,15 @@ fn rig_raft(players: [Str]) {
 }
 
 fn rig_another_raft(rigging: Str = "tie s") {
+  fit_raft()
+  _ = play("ann", [rigging, "out"])
+}
+
+// Leaves ann inside, with a raft that has no thread yet.
+fn fit_raft() {
   _ = play("ann", ["begin flask Raft", "hull k ######", "mast m 4", "sail s left 1 2", "feed k"])
   _ = play("ann", ["in", "fasten k 12 0", "out", "feed m", "feed s", "in", "fasten m 14 1"])
-  _ = play("ann", ["fasten s on m", rigging, "out"])
+  _ = play("ann", ["fasten s on m"])
 }
 
 fn expect_no_tug(delay: Duration) {
@@ -949,6 +955,43 @@ test "keeping a slack brings the giant back, and earns a place on the plaque" {
   })
 }
 
+// ann holds a raft that has no thread yet, and these players join her there.
+fn gather_at_raft(guests: [Str]) {
+  sign_up("ann")
+  fit_raft()
+  _ = play("ann", ["hold", "out"])
+  for guest in guests {
+    sign_up(guest)
+    _ = play("ann", ["invite {guest}"])
+    _ = play(guest, ["visit 1"])
+  }
+}
+
+test "a rigger stays on the plaque unless the slack that's kept is a different one" {
+  with_server(() => {
+    gather_at_raft(["bo"])
+    _ = play("bo", ["in", "tie s", "out"])
+    (slack, builders) = each((0, "ann, bo"), (1, "ann"))
+    expect play("ann", ["try s {slack}", "keep"])
+      .starts_with("ann keeps a trial's slacks: s {slack}.\n")
+    _ = play("ann", ["release"])
+    expect_raft_shelved_by(builders)
+  })
+}
+
+test "a keep tells of every thread that it names, but only takes over those that it changes" {
+  with_server(() => {
+    gather_at_raft(["bo", "cy", "di"])
+    _ = play("bo", ["in", "tie s", "out"])
+    _ = play("cy", ["in", "tie m slack 20", "out"])
+    kept = "di keeps a trial's slacks: s 0, m 21.\n"
+    expect play("di", ["try s 0 m 21", "keep"]).starts_with(kept)
+    expect listen("ann").ends_with("* {kept}")
+    _ = play("ann", ["release"])
+    expect_raft_shelved_by("ann, bo, di")
+  })
+}
+
 test "there's nothing to keep before a trial, after a plain one or on a new connection" {
   with_server(() => {
     rig_raft(["ann"])
@@ -1018,7 +1061,7 @@ test "only the crew can keep a trial, though anyone can make one" {
   })
 }
 
-test "like a tie, keeping the slack that you last tied doesn't bring the giant back" {
+test "keeping the slack that a thread has doesn't bring the giant back, though another's tie does" {
   with_server(() => {
     for player in ["ann", "bo"] { sign_up(player) }
     rig_another_raft("tie s slack 36")
@@ -1026,7 +1069,10 @@ test "like a tie, keeping the slack that you last tied doesn't bring the giant b
     expect play("ann", ["invite bo", "try s 36", "keep"]) == "ann keeps a trial's slacks: s 36.\n"
     expect await_tug("ann") == ""
 
-    _ = play("bo", ["visit 1", "try s 36", "keep"])
+    expect play("bo", ["visit 1", "try s 36", "keep"]) == "bo keeps a trial's slacks: s 36.\n"
+    expect await_tug("ann") == "* bo keeps a trial's slacks: s 36.\n"
+
+    _ = play("bo", ["in", "tie s slack 36"])
     expect await_tug("ann").contains("NOT YET")
   })
 }
