@@ -111,6 +111,17 @@ fn keep(edit state: State, player: Str, last_trial: Tried?, now: Moment) -> Text
       and left.berth.differs_only_in_ship(was.berth)
   }
 
+  // If it changes no slack, it changes nobody's credit.
+  claim every number: Int {
+    if (old state).sites.row(number) is some(was)
+        and state.sites.row(number) is some(left)
+        and every part, tied in was.berth.ship.threads {
+          left.berth.ship.threads.get(part)?.slack == tied.slack
+        } {
+      every name: Text { left.berth.is_builder(name) == was.berth.is_builder(name) }
+    }
+  }
+
   claim if fails { identical(state, old state) }
 
   nothing = Refusal("There's nothing to keep. Try some slacks first.")

@@ -149,6 +149,13 @@ pub fn Berth.work(edit self, worker: Str, job: Job) {
   // No work on a part goes without credit.
   claim if succeeds and job.earns_credit() { @is_builder(worker) }
 
+  // A thread whose slack stays the same keeps its rigger, unless it's tied anew by `tie`.
+  claim every part, was in (old @ship).threads {
+    if @ship.threads.get(part) is some(tied) and tied.slack == was.slack {
+      tied.by == was.by or (job is :tie(named, _, _, _) and named == part)
+    }
+  }
+
   // A part's feeder and carrier only change when it's fed, moved or withdrawn.
   claim every part: Text {
     spec feeder = (old @feeders).get(part)
@@ -309,7 +316,7 @@ fn Berth.part_hindrance(self, name: Str, raised: Pose) -> Hindrance? {
 }
 
 // A builder designed, fed, last carried or fastened one of the ship's parts, or tied a thread.
-spec fn Berth.is_builder(self, name: Str) -> Bool {
+pub spec fn Berth.is_builder(self, name: Str) -> Bool {
   (any _, part in @ship.parts { part.designer == name })
     or (any _, feeder in @feeders { feeder == name })
     or (any _, carrier in @carriers { carrier == name })
