@@ -21,6 +21,7 @@
 14. A held bottle is never tugged or shelved.
 15. `keep` sets every slack that the trial named, or none, and changes no knot, eye or part.
 16. If nothing else has changed, a plain `try` after `keep` replies as a full trial of those slacks did before it.
+17. A `keep` that changes no slack changes nobody's credit.
 
 ## Other rules that a player would notice
 The game's `help` pages give the rules of designing, fastening, rigging, trying, keeping and holding. Beyond those:
@@ -31,7 +32,7 @@ The game's `help` pages give the rules of designing, fastening, rigging, trying,
 - A trial that its SPANS stops has the caption "everything stops", as a raising does at the end of the giant's arm. If a part snags in a step that began within SPANS, the trial tells that snag.
 - A trial refuses a line that's wrong first, then a player who isn't at an unfinished bottle, then a ship without threads, and then the first named part without one, even if there's no such part.
 - `keep` takes the last trial that was accepted on that connection, whatever its SPANS or verdict, and can take it again. A player's other connections have trials of their own.
-- A thread that's kept counts as tied again by that player, for the plaque and for the giant. So, like `tie`, keeping the slack that you last tied it with doesn't bring him back.
+- A thread whose slack `keep` changes counts as tied by the keeper, for the plaque and for the giant. One that already has the slack that was tried is left just as it is: its rigger keeps the credit, and it doesn't bring the giant back. The reply and the news list both kinds.
 - `keep` refuses a line that's wrong first, then a player with no trial of slacks at the bottle that they're at, then a bottle that has been shelved or abandoned since, then the first named part without a thread, and then a player outside the crew.
 - After a tug that doesn't finish the ship, everything folds the way it rose, so a ship has to go up in one tug.
 - A bare hull isn't a ship. The giant also wants a mast and a sail, with every mast upright and every sail set.

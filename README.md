@@ -66,14 +66,15 @@ Where a knot is at a given angle, and how long its route is, are only tested. A 
 - No change to the yard shelves a ship that has an unconnected part or a worker inside, or takes a bottle away with a worker in it.
 - A worker who climbs in counts as inside, and only `out`, `fetch` or `dismiss` can end that. That those do end it is only tested.
 - No change alters or removes a ship on the shelf. Its plaque has just the names that are recorded for its parts, joints and threads, each once and in order.
-- Whoever makes, feeds, moves, fastens or ties a part, or keeps a slack, is a builder once that job is done, though later work can take that credit away. A part's feeder and carrier are whoever fed it and last moved it. Withdrawing it forgets both, and no other job changes either, nor does one that's refused.
+- Whoever makes, feeds, moves, fastens or ties a part, or changes a slack by `keep`, is a builder once that job is done, though later work can take that credit away. While a thread's slack stays the same, only `tie` can give it another rigger. A part's feeder and carrier are whoever fed it and last moved it. Withdrawing it forgets both, and no other job changes either, nor does one that's refused.
 - A bottle's film, which `replay` shows, changes only when the giant tugs that bottle or its owner abandons it, and so only while it's unfinished. That a shelved ship's number isn't given to a new bottle is only tested.
 
 **Trials**
 - A trial, by `try`, changes nothing in the yard.
-- A trial raises the ship as if its player had tied the slacks that they named, with nothing else changed.
+- A trial raises the ship as if its player had kept the slacks that they named, with nothing else changed.
 - A full trial, which doesn't stop short, agrees with the giant on whether he'd shelve the ship, given those slacks and the same workers and holds.
-- `keep` gives each thread that its trial named that slack, as tied by the player, at that trial's bottle. It changes no knot, eye, part, worker or hold, and no other thread or bottle. If it's refused, it changes nothing.
+- `keep` gives each thread that its trial named that slack, at that trial's bottle. A thread whose slack changes counts as tied by the player, and any other is left just as it is. It changes no knot, eye, part, worker or hold, and no other bottle. If it's refused, it changes nothing.
+- A `keep` that changes no slack changes nobody's credit.
 - If nothing else has changed, a player's plain `try` after their `keep` replies just as their full trial of those slacks did.
 
 When `try` and `keep` are accepted, the words of their replies, which trial a connection remembers and when `keep` brings the giant are only tested.

@@ -84,11 +84,11 @@ spec fn Job.lifts_hold_of(self, name: Str, worker: Str) -> Bool {
   }
 }
 
-spec fn Job.earns_credit(self) -> Bool {
+spec fn Job.earns_credit(self, before: Ship) -> Bool {
   match self {
     :make(_, _) | :feed(_) | :move(_, _) => true
     :fasten(_, _) | :fasten_sail(_, _, _) | :tie(_, _, _, _) => true
-    :retie(slacks) => not slacks.is_empty()
+    :retie(slacks) => before.is_changed_by(slacks)
     :scrap(_) | :withdraw(_) | :unfasten(_) | :untie(_) => false
     :climb_in | :climb_out | :fetch(_) | :invite(_) | :dismiss(_) | :hold | :release(_) => false
   }
@@ -147,7 +147,7 @@ pub fn Berth.work(edit self, worker: Str, job: Job) {
   }
 
   // No work on a part goes without credit.
-  claim if succeeds and job.earns_credit() { @is_builder(worker) }
+  claim if succeeds and job.earns_credit(old @ship) { @is_builder(worker) }
 
   // A thread whose slack stays the same keeps its rigger, unless it's tied anew by `tie`.
   claim every part, was in (old @ship).threads {

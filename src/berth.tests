@@ -204,15 +204,27 @@ test "whatever a crew does, parts keep their shape, stay apart and hold together
 
 type Role = designer | feeder | carrier | fastener | rigger
 
-// Keeps account of who has which role for each part, from nothing but the jobs that were accepted.
-fn note_credit(edit credits: Map<(Text, Role), Text>, worker: Str, job: Job) {
+// Keeps account of who has which role for each part, and of the slack that each was last given,
+// from nothing but the jobs that were accepted.
+fn note_credit(
+  edit credits: Map<(Text, Role), Text>,
+  edit given: thread.Slacks,
+  worker: Str,
+  job: Job,
+) {
   match job {
     :make(part, _) => credits[(part, :designer)] = worker
     :feed(part) => credits[(part, :feeder)] = worker
     :move(part, _) => credits[(part, :carrier)] = worker
     :fasten(part, _) | :fasten_sail(part, _, _) => credits[(part, :fastener)] = worker
-    :tie(part, _, _, _) => credits[(part, :rigger)] = worker
-    :retie(slacks) => for part, _ in slacks { credits[(part, :rigger)] = worker }
+    :tie(part, _, _, slack) => {
+      credits[(part, :rigger)] = worker
+      given[part] = slack
+    }
+    :retie(slacks) => for part, slack in slacks {
+      if given.get(part) != slack { credits[(part, :rigger)] = worker }
+      given[part] = slack
+    }
     :scrap(part) => credits.retain((key, _) => key.0 != part)
     :withdraw(part) => credits.retain((key, _) => key.0 != part or key.1 == :designer)
     :unfasten(part) => credits.retain((key, _) => key != (part, :fastener))
@@ -222,7 +234,7 @@ fn note_credit(edit credits: Map<(Text, Role), Text>, worker: Str, job: Job) {
 }
 
 test "whatever a crew does, the builders are those whose work is still in the ship" (seed: u32) {
-  var rng = random.new(seed), credits = Map<(Text, Role), Text>()
+  var rng = random.new(seed), credits = Map<(Text, Role), Text>(), given: thread.Slacks = Map()
   var berth = Berth("Muddle", Bottle.all[rng.below(3)], "ann")
   for _ in 0..100 {
     for job in random_jobs(edit rng, berth.ship) {
@@ -232,7 +244,7 @@ test "whatever a crew does, the builders are those whose work is still in the sh
       if job.place() is :inside { berth.work(worker, :climb_in) }
       {
         berth.work(worker, job)
-        note_credit(edit credits, worker, job)
+        note_credit(edit credits, edit given, worker, job)
       } catch _ {}
 
       berth.work("ann", :dismiss(worker))

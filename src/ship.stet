@@ -8,7 +8,7 @@ import ./joints { Joints }
 import ./layout { Collision, Layout }
 import ./refusal { Refusal }
 import ./swing { Swing }
-import ./thread { Slacks, Thread }
+import ./thread { Slack, Slacks, Thread }
 
 pub const max_parts = 40
 
@@ -254,6 +254,8 @@ fn Ship.holder(self, name: Str, at: Cell) -> Text? {
 // Carries a sail to a mast, and fastens it with its bottom row `height` up from the hinge. With no
 // height, it goes just under the masthead.
 pub fn Ship.fasten_sail(edit self, name: Str, mast_name: Str, height: Int?, by: Str) {
+  claim if succeeds { @joints.all.get(name) is some(joint) and joint.by == by }
+
   @check_stage(name, :loose)
   @check_stage(mast_name, :fastened)
   :sail(sail) = @design(name) else fail Refusal("{name} isn't a sail.")
@@ -327,24 +329,31 @@ pub fn Ship.tie(edit self, name: Str, take tied: Thread) {
   @threads[name] = tied
 }
 
-// Whether this is the ship `was` with these slacks tied by `by`, and nothing else changed. The
-// threads' order matters, since it settles which of two taut ones pulls first.
+// Whether this is the ship `was` with these slacks, tied by `by` where they differ, and nothing
+// else changed. The threads' order matters, since it settles which of two taut ones pulls first.
 pub spec fn Ship.is_retied(self, was: Ship, slacks: Slacks, by: Str) -> Bool {
   identical(@parts, was.parts)
     and identical(@layout, was.layout)
     and identical(@joints, was.joints)
     and @threads.keys() == was.threads.keys()
-    and every part, tied in was.threads {
-      @threads.get(part)
-        == if slacks.get(part) is some(slack) { Thread { ..tied, slack, by } } else { tied }
-    }
+    and every part, tied in was.threads { @threads.get(part) == retied(tied, slacks.get(part), by) }
 }
 
-// Ties some threads again with other slacks, at the knots and eyes that they have.
+spec fn retied(tied: Thread, named: Slack?, by: Str) -> Thread {
+  if named is some(slack) and slack != tied.slack { Thread { ..tied, slack, by } } else { tied }
+}
+
+// Whether any of these slacks differs from the one that its thread has.
+pub spec fn Ship.is_changed_by(self, slacks: Slacks) -> Bool {
+  any part, slack in slacks { @threads.get(part)?.slack != slack }
+}
+
+// Ties some threads again with other slacks, at the knots and eyes that they have. One that has its
+// slack already is left alone, so its rigger keeps the credit.
 pub fn Ship.retie(edit self, slacks: Slacks, by: Str) {
   claim succeeds == every part, _ in slacks { (old @threads).has(part) }
   claim if succeeds { @is_retied(old self, slacks, by) } else { identical(self, old self) }
-  claim if succeeds and not slacks.is_empty() {
+  claim if succeeds and (old self).is_changed_by(slacks) {
     any _, tied in @threads { tied.by == by }
   }
 
@@ -352,12 +361,11 @@ pub fn Ship.retie(edit self, slacks: Slacks, by: Str) {
   for part, slack in slacks {
     invariant @threads.keys() == (old @threads).keys()
     invariant every name, was in old @threads {
-      done = if _rest.has(name) { none } else { slacks.get(name) }
-      @threads.get(name)
-        == if done is some(spans) { Thread { ..was, slack: spans, by } } else { was }
+      @threads.get(name) == retied(was, if _rest.has(name) { none } else { slacks.get(name) }, by)
     }
 
     edit tied = @threads.get(part) else panic("each of these parts has a thread")
+    if tied.slack == slack { continue }
     tied.slack = slack
     tied.by = by
   }
