@@ -899,6 +899,48 @@ test "a trial doesn't bring the giant back, and needs nothing saved" {
   })
 }
 
+// ann holds a ship whose mast n hits a block while s is partway through its last step.
+fn rig_two_master() {
+  sign_up("ann")
+  _ = play("ann", ["begin flask Raft", "hold", "hull k ################", "mast m 4"])
+  _ = play("ann", ["sail s left 1 2", "mast n 2", "hull b #", "feed k", "in", "fasten k 12 0"])
+  _ = play("ann", ["out", "feed m", "feed s", "feed n", "in", "fasten m 14 1", "fasten s on m"])
+  _ = play("ann", ["fasten n 22 1", "out", "feed b", "in", "move b 22 3", "tie s"])
+  _ = play("ann", ["tie n slack 2", "out"])
+}
+
+const n_hits_b = "SNAG! n hits b at 22 3, marked XX."
+
+test "a short trial tells a snag that comes during a step that it's too short to finish" {
+  with_server(() => {
+    rig_two_master()
+    short = send("ann", "try 4")
+    expect short.lines().has(n_hits_b) and not short.contains("You stop at")
+    expect short.count("XX") == 2 and short.contains("  3 spans drawn: everything stops.\n")
+    expect short.lines().has("  s: slack 0, taut at 0, not up") and not short.contains("billows")
+    expect short.count("(:||") == 2  // Each row of the sail is still one cell wide.
+    expect_ending("try 3", ["You stop at 3 spans."])
+
+    full = send("ann", "try")
+    expect full.lines().has(n_hits_b) and full.lines().has("  s: slack 0, taut at 0, up by 5")
+    expect send("ann", "try 5") == full
+  })
+}
+
+test "the giant only blames his arm if nothing snags within its reach" {
+  with_server(() => {
+    rig_two_master()
+    expect send("ann", "try s 37 n 39")
+      .lines()
+      .has("SNAG! The giant's arm ends at 40 spans. Use less slack, or lower knots.")
+    expect send("ann", "try s 36 n 38").lines().has(n_hits_b)
+    _ = play("ann", ["keep", "release"])
+    tug = await_tug("ann")
+    expect tug.lines().has(n_hits_b) and tug.contains("  39 spans drawn: everything stops.\n")
+    expect tug.count("XX") == 2 and tug.contains("  Not raised: s, n\n")
+  })
+}
+
 // ## Keeping a trial's slacks
 
 const nothing_to_keep = "! There's nothing to keep. Try some slacks first.\n"
