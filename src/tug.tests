@@ -357,3 +357,56 @@ test "a part isn't up by an arm that runs out in another part's longer step" {
   expect play(ship).snag is none
   expect_least_arms(ship)
 }
+
+// ## Snags near the end of a pull
+
+type Trouble = nothing | crate(x: Small, y: Small) | folded_left | sail_led_astern
+
+data Rival { length: Small, knot: Small, slack: Small, trouble: Trouble }
+
+// A sloop whose jib opens in long steps, as a foremast rises in short ones. The foremast may hit a
+// crate or the jib, be pulled the wrong way, or be held back. Every thread gets `extra` slack.
+fn sloop_with(rival: Rival, extra: Int = 0) -> Ship {
+  var ship = sloop()
+  length = 1 + rival.length % 4
+  folds: Side = if rival.trouble is :folded_left { :left } else { :right }
+  fit(edit ship, "fore", :mast(Mast { length, folds, post: 1 }), 10, 2)
+  tie(edit ship, "jib", extra)
+  tie(edit ship, "fore", extra + 3 + rival.slack, knot: length - rival.knot % length)
+  match rival.trouble {
+    :crate(x, y) => {
+      bring_in(edit ship, "crate", hull("#"))
+      ship.move("crate", Cell(10 + x % length, 4 + y % length))
+    }
+    :sail_led_astern => {
+      fit_sail(edit ship, "spanker", sail("right", "1"), "fore")
+      tie(edit ship, "spanker", extra + 4 + rival.slack, eye: Cell(25, 1))
+    }
+    :nothing | :folded_left => {}
+  }
+
+  ship
+}
+
+test "a pull tells the snag whose step began within it, and never another" (rival: Rival) {
+  set_time_limit(120s)
+
+  // This is over long before the giant's arm runs out.
+  whole = play(sloop_with(rival))
+  expect whole.snag != :out_of_reach
+
+  // A span more of slack on every thread puts everything off by a span, so the giant's own arm can
+  // be made to run out at the same point as a short one.
+  for arm in 1..=whole.end.drawn / span + 2 {
+    var pulls: List<Raising> = [play(sloop_with(rival), arm)]
+    if arm >= 4 + rival.slack { pulls.push(play(sloop_with(rival, thread.reach - arm))) }
+
+    for pull in pulls {
+      if whole.snag is none {
+        expect pull.snag == if whole.end.arm_needed <= arm * span { none } else { :out_of_reach }
+      } else {
+        expect pull.snag == if whole.end.drawn <= arm * span { whole.snag } else { :out_of_reach }
+      }
+    }
+  }
+}
