@@ -22,6 +22,7 @@
 15. `keep` sets every slack that the trial named, or none, and changes no knot, eye or part.
 16. If nothing else has changed, a plain `try` after `keep` replies as a full trial of those slacks did before it.
 17. A `keep` that changes no slack changes nobody's credit.
+18. A trial tells the full trial's snag if its step began within SPANS, and never tells another.
 
 ## Other rules that a player would notice
 The game's `help` pages give the rules of designing, fastening, rigging, trying, keeping and holding. Beyond those:
@@ -29,7 +30,8 @@ The game's `help` pages give the rules of designing, fastening, rigging, trying,
 - A hold lasts until its holder or the owner releases it, or its holder is dismissed. Whoever releases it has to be at that bottle. A held bottle can still be worked on and abandoned.
 - A dismissal that lifts a hold is told only as a dismissal.
 - A trial leaves no film, isn't counted as a tug, and neither brings the giant nor delays him. Only the player who asked hears of it.
-- A trial that its SPANS stops has the caption "everything stops", as a raising does at the end of the giant's arm. If a part snags in a step that began within SPANS, the trial tells that snag.
+- A trial that its SPANS stops has the caption "everything stops", as a raising does at the end of the giant's arm.
+- A trial or a tug tells whatever snag a longer pull would meet in a step that began within it, even if it's too short to finish another part's step. The snag, the threads that went taut and the spans at which everything stops are then the longer pull's. The parts are shown as they stood before the unfinished step, so `XX` can be ahead of them.
 - A trial refuses a line that's wrong first, then a player who isn't at an unfinished bottle, then a ship without threads, and then the first named part without one, even if there's no such part.
 - `keep` takes the last trial that was accepted on that connection, whatever its SPANS or verdict, and can take it again. A player's other connections have trials of their own.
 - A thread whose slack `keep` changes counts as tied by the keeper, for the plaque and for the giant. One that already has the slack that was tried is left just as it is: its rigger keeps the credit, and it doesn't bring the giant back. The reply and the news list both kinds.

@@ -100,6 +100,7 @@ When `try` and `keep` are accepted, the words of their replies, which trial a co
 - Where a knot is, and how much thread it needs. Both are compared with trigonometry at every step of random raisings, in every bottle, with knots at any height and sails of any shape.
 - That a part is fed whenever there's a straight way in, and carried or withdrawn whenever there's any clear way. Both are compared with a plain search.
 - That a trial's `up by` is the least pull that raises its part. It's compared with pulls of every length.
+- That a trial or a tug tells the snag that a longer pull would meet, just if that step began within it. Pulls of every length, and the giant's with more slack, are compared with one that has arm to spare.
 - That a crowd's trials don't hold up other players' commands.
 - That a good rig does rise, that the giant comes when he should, and that a crew's jobs are accepted.
 - That credit for designing, fastening and tying lasts just as long as the work does. The builders are compared with a ledger of a random crew's jobs.

@@ -3,7 +3,7 @@ import ./berth { Hindrance }
 import ./picture
 import ./swing { nearest, span }
 import ./thread
-import ./tug { Event, Raising, Scene, Snag }
+import ./tug { Event, Raising, Snag }
 
 // A large ship has more events than anyone would want to see drawn.
 const max_frames = 6
@@ -16,7 +16,7 @@ pub fn shoot(raising: Raising, hindrances: [Hindrance]) -> Film {
   sights_per_frame = sights / max_frames + 1
   var frames = List<Text>(), commentary = "", told = 0
   for (event, scene) in raising.events {
-    commentary.add(caption(scene, tell(event)))
+    commentary.add(caption(scene.drawn, tell(event)))
     if event is :taut(_) { continue }
     told += 1
     if told % sights_per_frame == 0 and scene.pose.layout != raising.end.pose.layout {
@@ -30,19 +30,20 @@ pub fn shoot(raising: Raising, hindrances: [Hindrance]) -> Film {
 
 // All of the captions, and then just the last picture.
 pub fn in_one_frame(raising: Raising) -> Text {
-  raising.events.map(((event, scene)) => caption(scene, tell(event))).join("") + ending(raising)
+  raising.events.map(((event, scene)) => caption(scene.drawn, tell(event))).join("")
+    + ending(raising)
 }
 
 fn ending(raising: Raising) -> Text {
-  stop = if raising.snag is none { "" } else { caption(raising.end, "everything stops") }
+  stop = if raising.snag is none { "" } else { caption(raising.stopped_at, "everything stops") }
   snag = if raising.snag is some(:hit(hit)) { hit.collision.at } else { none }
   stop + picture.draw(raising.end.pose, picture.Extras { snag })
 }
 
-pub fn spans_drawn(scene: Scene) -> Int { nearest(scene.drawn, span) }
+pub fn in_spans(drawn: Int) -> Int { nearest(drawn, span) }
 
-fn caption(scene: Scene, what: Str) -> Text {
-  "  {spans_drawn(scene).with_noun("span", "spans")} drawn: {what}.\n"
+fn caption(drawn: Int, what: Str) -> Text {
+  "  {in_spans(drawn).with_noun("span", "spans")} drawn: {what}.\n"
 }
 
 fn tell(event: Event) -> Text {

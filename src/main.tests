@@ -927,6 +927,19 @@ test "a short trial tells a snag that comes during a step that it's too short to
   })
 }
 
+test "a thread that snags at the very end of a short trial is told as going taut" {
+  with_server(() => {
+    rig_two_master()
+    _ = play("ann", ["in", "tie n via 27 0 slack 4", "out"])
+    lines = send("ann", "try 4").lines().map(line => "{line}")
+    expect lines[3..5]
+      == ["  4 spans drawn: the thread on n goes taut.", "  4 spans drawn: everything stops."]
+    expect lines.has("  s: slack 0, taut at 0, not up")
+    expect lines.has("  n: slack 4, taut at 4, not up")
+    expect lines.has("SNAG! The thread on n pulls it the wrong way. Lead it via another point.")
+  })
+}
+
 test "the giant only blames his arm if nothing snags within its reach" {
   with_server(() => {
     rig_two_master()

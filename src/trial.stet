@@ -59,7 +59,7 @@ fn thread_lines(raising: Raising) -> Text {
 fn thread_line(raising: Raising, part: Str) -> Text? {
   tied = try raising.end.pose.ship.threads.get(part)
   first_pull = raising.events.first_where(((event, _)) => event == :taut(part))
-  taut = first_pull.map(((_, scene)) => "taut at {film.spans_drawn(scene)}") else "never taut"
+  taut = first_pull.map(((_, scene)) => "taut at {film.in_spans(scene.drawn)}") else "never taut"
   up = raising.up_by(part).map(arm => "up by {arm}") else "not up"
   "  {part}: slack {tied.slack}, {taut}, {up}\n"
 }

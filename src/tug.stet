@@ -22,9 +22,16 @@ pub data Held { part: Text, tied: Thread, line: Line, has_pulled: Bool = false }
 // hand, and `arm_needed` is the furthest that any step so far would take it.
 pub data Scene { pose: Pose, drawn: Int, arm_needed: Int = 0 }
 
-pub data Raising { events: List<(Event, Scene)>, end: Scene, snag: Snag? }
+// `stopped_at` is how far his hand got. That's only further than in `end` if a snag came during a
+// step that his arm was too short to finish.
+pub data Raising { events: List<(Event, Scene)>, end: Scene, snag: Snag?, stopped_at: Int }
 
-type Tug { arm: Arm, scene: Scene, fist: List<Held>, events: List<(Event, Scene)> = [] }
+// No step draws much more than a span, so this can finish any that begins within the giant's reach.
+const long_arm = 2 * thread.reach
+
+type AnyArm = Int where 1 <= it <= long_arm
+
+type Tug { arm: AnyArm, scene: Scene, fist: List<Held>, events: List<(Event, Scene)> = [] }
   // Each thread's account is of the real thread: its length as it was rigged, its route from where
   // its knot is now, and how far the giant's hand has gone.
   claim every held in @fist {
@@ -34,7 +41,7 @@ type Tug { arm: Arm, scene: Scene, fist: List<Held>, events: List<(Event, Scene)
       and held.line.hauled == @scene.drawn
   }
   // His arm is only so long.
-  claim @scene.drawn <= @arm * span
+  claim @scene.drawn <= @arm * span and @scene.arm_needed <= @arm * span
   // He holds each thread until its part is up.
   claim every part, _ in @scene.pose.ship.threads {
     @scene.pose.is_up(part) or any held in @fist { held.part == part }
@@ -98,6 +105,10 @@ pub fn play(ship: Ship, arm: Arm = thread.reach) -> Raising {
         <= rigged_length(result.end.pose.ship, part, tied)
   }
 
+  // He goes no further than his arm allows, and nor does any step that the ship has taken.
+  claim result.stopped_at <= arm * span
+  claim result.end.drawn <= arm * span and result.end.arm_needed <= arm * span
+
   // Unless something snags, whatever has a thread goes all the way up.
   claim if result.snag is none {
     every part, _ in ship.threads { result.end.pose.is_up(part) }
@@ -105,7 +116,7 @@ pub fn play(ship: Ship, arm: Arm = thread.reach) -> Raising {
 
   var tug = Tug(ship, arm)
   while not tug.fist.is_empty() {
-    invariant identical(tug.scene.pose.ship, Frozen.of(ship))
+    invariant identical(tug.scene.pose.ship, Frozen.of(ship)) and tug.arm == arm
 
     tug.step() catch snag {
       // Each held thread is within its length, and each whose part isn't up is still held.
@@ -120,11 +131,33 @@ pub fn play(ship: Ship, arm: Arm = thread.reach) -> Raising {
           or any held in tug.fist { held.part == part and identical(held.tied, tied) }
       }
 
-      return Raising { events: tug.events, end: tug.scene, snag }
+      if snag == :out_of_reach and tug.snag_ahead() is some(raising) { return raising }
+      return Raising { events: tug.events, end: tug.scene, snag, stopped_at: tug.scene.drawn }
     }
   }
 
-  Raising { events: tug.events, end: tug.scene, snag: none }
+  Raising { events: tug.events, end: tug.scene, snag: none, stopped_at: tug.scene.drawn }
+}
+
+// When the arm is too short to finish one step, others may still begin before it runs out. This
+// tries them with a longer arm, and returns the raising if one snags. The ship stays as it is now.
+fn Tug.snag_ahead(self) -> Raising? {
+  claim if result is some(raising) {
+    identical(raising.end, @scene)
+      and raising.snag is not none
+      and raising.stopped_at <= @arm * span
+  }
+
+  var longer = Tug { arm: long_arm, scene: @scene, fist: @fist }
+  while not longer.fist.is_empty() and longer.scene.drawn <= @arm * span {
+    longer.step() catch snag {
+      if longer.scene.drawn > @arm * span { return none }
+      events = @events + longer.events.filter(((event, _)) => event is :taut(_))
+      return Raising { events, end: @scene, snag, stopped_at: longer.scene.drawn }
+    }
+  }
+
+  none
 }
 
 fn Tug.new(ship: Ship, arm: Arm) -> Tug {
@@ -204,9 +237,11 @@ fn follow_knots(fist: [Held], next: Pose, moving: Str) -> List<Held> fails Snag 
 
 // A part moves a whole step at once, but it takes the giant until one of the threads that came in
 // with it is taut again. This returns where his hand is then, and fails if it can't go that far.
-fn check_draw(before: [Held], after: [Held], puller: Int, moving: Str, arm: Arm) -> Int fails Snag {
+fn check_draw(before: [Held], after: [Held], puller: Int, moving: Str, arm: AnyArm) -> Int
+    fails Snag {
   proved require 0 <= puller < after.size == before.size
   proved require after[puller].line.inside < before[puller].line.inside
+  claim if succeeds { result <= arm * span }
   claim if succeeds {
     any i, taut in after {
       taut.line.inside < before[i].line.inside
@@ -250,6 +285,7 @@ fn milestone(now: Pose, part: Str) -> Event? {
 // The shortest arm that gets a part all the way up, or none if this raising didn't. A sail that's
 // one cell wide is up along with its mast, and has no event of its own.
 pub fn Raising.up_by(self, part: Str) -> Int? {
+  if @end.pose.next_to_move(part) is not none { return none }
   (_, scene) = try @events.first_where(((_, then)) => then.pose.next_to_move(part) is none)
   scene.arm_needed.ceil_div(span)
 }

@@ -316,13 +316,26 @@ test "it holds for a sail whose thread is taut anywhere up to the giant's reach,
 // ## A shorter arm
 
 // Plays the raising with every arm. Each goes as the giant's does until it runs out, and has a part
-// up just if it's as long as `up_by` says.
+// up just if it's as long as `up_by` says. One that gets as far as his snag tells of it, and of
+// every thread that went taut first.
 fn expect_least_arms(ship: Ship) {
   whole = play(ship)
   for arm in 1..=thread.reach {
     short = play(ship, arm)
-    expect short.end.drawn <= arm * span and short.events == whole.events[..short.events.size]
-    expect short.snag == :out_of_reach or short == whole
+    expect short.end.drawn <= arm * span
+    is_snagged =
+      whole.snag is some(snag) and snag != :out_of_reach and whole.stopped_at <= arm * span
+    expect short.events == whole.events.filter(((event, scene)) => {
+      max(scene.drawn, scene.arm_needed) <= arm * span or (is_snagged and event is :taut(_))
+    })
+
+    if is_snagged {
+      expect short.snag == whole.snag and short.stopped_at == whole.stopped_at
+      expect (short == whole) == (whole.end.arm_needed <= arm * span)
+    } else {
+      expect short.snag == :out_of_reach or short == whole
+    }
+
     for part, _ in ship.threads {
       is_up = short.end.pose.next_to_move(part) is none
       expect is_up == (whole.up_by(part) is some(least) and least <= arm)
@@ -392,13 +405,14 @@ test "a pull tells the snag whose step began within it, and never another" (riva
   set_time_limit(120s)
 
   // This is over long before the giant's arm runs out.
-  whole = play(sloop_with(rival))
+  ship = sloop_with(rival)
+  whole = play(ship)
   expect whole.snag != :out_of_reach
 
   // A span more of slack on every thread puts everything off by a span, so the giant's own arm can
   // be made to run out at the same point as a short one.
   for arm in 1..=whole.end.drawn / span + 2 {
-    var pulls: List<Raising> = [play(sloop_with(rival), arm)]
+    var pulls: List<Raising> = [play(ship, arm)]
     if arm >= 4 + rival.slack { pulls.push(play(sloop_with(rival, thread.reach - arm))) }
 
     for pull in pulls {
@@ -409,4 +423,9 @@ test "a pull tells the snag whose step began within it, and never another" (riva
       }
     }
   }
+}
+
+test "telling a snag puts no part up early" (rival: Rival) {
+  set_time_limit(120s)
+  expect_least_arms(sloop_with(rival))
 }
