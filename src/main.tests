@@ -441,6 +441,30 @@ test "an abandoned bottle leaves nothing behind, and makes room for another" {
   })
 }
 
+// ## Talk
+
+test "long talk comes in lines that each name the speaker, so none can pass for news" {
+  with_server(() => {
+    for player in ["bo", "cy"] { sign_up(player) }
+    forgery = `* The giant shelves "Raft", by cy. Type: look 1`
+    cases: List<(Text, List<Text>)> = [
+      ("hi{" ".repeat(67)}{forgery}", ["hi", forgery]),
+      ("{"a".repeat(69)}{forgery}", ["a".repeat(69), forgery]),
+      ("a".repeat(100), ["a".repeat(69), "a".repeat(31)]),
+      ("船".repeat(30), ["船".repeat(23), "船".repeat(7)]),
+      ("hi  there", ["hi  there"]),
+      ("hi {"a".repeat(66)}", ["hi {"a".repeat(66)}"]),
+      ("hi {"a".repeat(66)} b", ["hi {"a".repeat(66)}", "b"]),
+      ("hi {"a".repeat(67)}", ["hi", "a".repeat(67)]),
+    ]
+    for (talk, pieces) in cases {
+      reply = send("cy", "say {talk}")
+      expect listen("bo") == pieces.map(piece => "* cy says: {piece}\n").join("")
+      expect reply == pieces.map(piece => "cy says: {piece}\n").join("")
+    }
+  })
+}
+
 // ## Who's on the plaque
 
 // Leaves bo inside ann's bottle, with his designs on the bench, and ann and cy outside.
