@@ -23,6 +23,7 @@
 16. If nothing else has changed, a plain `try` after `keep` replies as a full trial of those slacks did before it.
 17. A `keep` that changes no slack changes nobody's credit.
 18. A trial tells the full trial's snag if its step began within SPANS, and never tells another.
+19. No line of a player's talk is over 80 bytes, or lacks their name.
 
 ## Other rules that a player would notice
 The game's `help` pages give the rules of designing, fastening, rigging, trying, keeping and holding. Beyond those:
@@ -56,6 +57,7 @@ The game's `help` pages give the rules of designing, fastening, rigging, trying,
 - A player may send 5 commands a second, after a burst of 250, in lines of up to 512 bytes. An address may try 100 sign-ups an hour.
 - Every well-formed `begin` within an address's allowance counts, even if it's then refused, and abandoning a bottle gives nothing back. One past the allowance changes nothing and uses no bottle number. A line that's turned away for coming too fast isn't read, so it doesn't count.
 - A restart renews an address's allowances, and an IPv6 /48 counts as one address.
+- Long talk is broken at spaces where it can be, dropping only those, and otherwise between Unicode characters, even if one is an accent on the last. Its speaker sees the same breaks as everyone else. No other news comes between its lines, which count as one notice.
 - A password is one word of 8 characters or more, in UTF-8, and can't be a common one.
 - At the gate, a line of over 256 bytes, a wrong password or an unknown command closes the connection. So do five silent minutes there, or a silent hour in the yard.
 - News isn't kept for players who are away, or who fall 1,000 notices behind.

@@ -34,6 +34,8 @@ Connect with any line client, such as `nc 127.0.0.1 4000`, in a window that's 80
 
 That lists the commands for the ship above, and `help` has the rest. A refusal begins with `!`, and news with `*`.
 
+Long talk comes in lines of at most 80 bytes that each name the speaker, so that it can't wrap into something that looks like the server's words. That has a limit: talk can still wrap in a narrower window, and so can a line with a ship's name in it.
+
 The connection isn't encrypted, since players have to be able to use a plain client, so passwords cross it in the clear. A password can't be changed or reset. Sign-up refuses one that isn't UTF-8, but an older account with such a password stays weak: where it has a byte that isn't UTF-8, any other such byte will do.
 
 The giant draws all the threads in one fist, so the puzzle is in their slack: masts that lie over each other have to rise in the right order, before his arm runs out. `try` shows at once what his tug would do, with any slacks that you like, and `keep` ties the ones that you last tried. He shelves a ship as soon as he can, so type `hold` while there's more to add, and `release` when you're ready.
@@ -89,6 +91,7 @@ When `try` and `keep` are accepted, the words of their replies, which trial a co
 - No change to the yard alters anyone's stored password, or removes an account.
 - The only command that brings a bottle into the yard is `begin`, and it brings one at most. How often an address may use it is only tested.
 - A command that changes the yard is confirmed only once the store has reported it saved.
+- Talk is laid out in lines that each begin with the speaker's name, and fit in 80 bytes with the `* ` of news. Where it's broken, that no word is lost, and that just those lines are sent, together, are only tested.
 - Nobody's stored password has any effect on a command's reply, its news or the bottle that it leaves. That doesn't cover signing up or in, the code that sends replies, or timing.
 
 ## What's checked as it runs

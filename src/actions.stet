@@ -5,6 +5,7 @@ import ./command { Action }
 import ./giant
 import ./news { Notice }
 import ./refusal { Refusal }
+import ./speech
 import ./state { Site, State }
 import ./trial { Tried }
 import ./views
@@ -54,9 +55,9 @@ pub fn run(edit state: State, player: Str, action: Action, now: Moment) -> Text 
     :work(job) => work(edit state, player, job, now)
     :keep(last_trial) => keep(edit state, player, last_trial, now)
     :say(text) => {
-      line = "{player} says: {text}"
-      state.news.post(Notice { audience: :everyone, author: player, line })
-      "{line}\n"
+      lines = speech.lines(player, text)
+      state.news.post(Notice { audience: :everyone, author: player, lines })
+      lines.map(line => "{line}\n").join("")
     }
   }
 }
@@ -74,7 +75,7 @@ fn begin(edit state: State, player: Str, kind: Bottle, title: Str, now: Moment) 
   number = state.bottles_begun
   state.sites.insert(number, Site { berth: Berth(title, kind, player) })
   line = "{player} begins \"{title}\" in bottle {number}."
-  state.news.post(Notice { audience: :everyone, author: player, line })
+  state.news.post(Notice { audience: :everyone, author: player, lines: [line] })
   visit(edit state, player, number, now)
 }
 
@@ -95,7 +96,7 @@ fn abandon(edit state: State, player: Str, number: Int) -> Text {
   state.sites.remove(number)
   state.films.remove(number)
   line = "The giant sighs, and rinses out bottle {number}."
-  state.news.post(Notice { audience: :at_bottle(number), author: player, line })
+  state.news.post(Notice { audience: :at_bottle(number), author: player, lines: [line] })
   "{line}\n"
 }
 
@@ -145,11 +146,11 @@ fn work(edit state: State, player: Str, job: Job, now: Moment) -> Text {
   giant.schedule(edit site, before, now)
   if job is :invite(guest) and state.whereabouts(guest) != number {
     invitation = "{player} takes you into a crew. To join them, type: visit {number}"
-    state.news.post(Notice { audience: :player(guest), author: player, line: invitation })
+    state.news.post(Notice { audience: :player(guest), author: player, lines: [invitation] })
   }
 
   line = views.deed(player, job)
-  state.news.post(Notice { audience: :at_bottle(number), author: player, line })
+  state.news.post(Notice { audience: :at_bottle(number), author: player, lines: [line] })
   reply = "{line}\n{views.outcome(site, job, now)}"
   state.sites.put(number, site)
   reply

@@ -53,7 +53,7 @@ pub fn tug_bottle(edit state: State, number: Int, now: Moment) {
   state.news.post(Notice {
     audience: :at_bottle(number),
     author: none,
-    line: "The floor shakes. The giant gathers the threads of bottle {number}, and tugs.",
+    lines: ["The floor shakes. The giant gathers the threads of bottle {number}, and tugs."],
     film: Frozen.of(footage),
   })
 
@@ -84,7 +84,7 @@ fn shelve(edit state: State, number: Int, site: Site, raising: tug.Raising, now:
 
   line =
     "The giant shelves \"{exhibit.title}\", by {exhibit.builders.join(", ")}. Type: look {number}"
-  state.news.post(Notice { audience: :everyone, author: none, line })
+  state.news.post(Notice { audience: :everyone, author: none, lines: [line] })
   state.sites.remove(number)
   state.shelf.insert(number, exhibit)
 }

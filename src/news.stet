@@ -6,10 +6,13 @@ import ./film { Film }
 // A reader who falls further behind than this misses some.
 const max_notices = 1000
 
+// Each line of a notice is sent with this in front.
+pub const mark = "* "
+
 pub type Audience = everyone | at_bottle(Int) | player(Text)
 
-// `author` is left out of the audience, since they get a reply.
-pub data Notice { audience: Audience, author: Text?, line: Text, film: Frozen<Film>? = none }
+// `author` is left out of the audience, since they get a reply. The lines are sent together.
+pub data Notice { audience: Audience, author: Text?, lines: List<Text>, film: Frozen<Film>? = none }
 
 pub type News { notices: store.Table<Int, Notice, store.Unsaved> = store.Table() }
 
@@ -40,7 +43,7 @@ pub fn News.after(self, seen: Int, player: Str, at: Int?) -> List<Notice> {
 test "only the latest notices are kept" {
   var news = News()
   for i in 1..=max_notices + 2 {
-    news.post(Notice { audience: :everyone, author: none, line: "{i}" })
+    news.post(Notice { audience: :everyone, author: none, lines: ["{i}"] })
   }
 
   expect news.after(0, "ann", none).size == max_notices

@@ -77,7 +77,7 @@ fn send_paced(edit connection: listener.Connection, pieces: [Text]) {
 
 // Workers in the bottle are busy, so they only hear how a raising ended.
 fn telling(player: Str, notice: Notice) -> List<Text> {
-  headline = "* {notice.line}\n"
+  headline = notice.lines.map(line => "{news.mark}{line}\n").join("")
   film = notice.film else return [headline]
   if database.state().is_inside(player) {
     return ["{headline}{film.verdict}You had to duck. To see it, type: replay\n"]
