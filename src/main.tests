@@ -1,6 +1,7 @@
 // These tests run the real main on a simulated network, disk and clock.
 import random
 import tasks
+import server/fakes
 import server/scenarios { checkpoint, power_loss, send_sigterm, start, wait, write_bytes }
 
 with scenarios
@@ -634,6 +635,26 @@ test "a shelved ship's film outlasts the next bottle, and a restart" {
     _ = listen("ann")
     if each(false, true) { restart_with(["ann"]) }
     expect send("ann", "replay 1") + await_tug("ann") == film
+  })
+}
+
+// ## Clients that close their sending side
+
+const anns_login = "login ann tar-and-twine\n"
+
+// Sends all of this, closes the sending side, and returns what's heard until the server closes too.
+fn pipe_in(typed: Str) -> Text {
+  (heard, _) = fakes.send_request(8090, typed, half_close: true, read_delay_ms: 0)
+  heard
+}
+
+test "a replay that's piped in is sent whole" {
+  with_server(() => {
+    rig_raft(["ann"])
+    expect_raft_shelved_by("ann")
+    heard = pipe_in("{anns_login}replay 1\n")
+    expect heard.count("~/\n") == 3  // That ends each picture's putty.
+    expect heard.ends_with("\n\"LOVELY,\" breathes the giant, and pushes the cork home.\n")
   })
 }
 
