@@ -658,6 +658,34 @@ test "a replay that's piped in is sent whole" {
   })
 }
 
+// These get the same reply each time. Between them they wait for a pause, the disk and another
+// core.
+table Errand | line: Str {
+  replay     | "replay 1"
+  look       | "look 1"
+  talk       | "say Ahoy"
+  trial      | "try s 3"
+  visit      | "visit 2"
+  slip       | "dance"
+  blank      | ""
+  quit       | "quit"
+}
+
+test "whatever lines are piped in, they're answered as if the client had stayed" {
+  set_time_limit(120s)
+  typed = "{anns_login}{each(Errand.all).line}\n{each(Errand.all).line}\n{each("", "she")}"
+  with_server(() => {
+    rig_raft(["ann"])
+    expect_raft_shelved_by("ann")
+    rig_another_raft()
+    _ = play("ann", ["hold"])
+
+    at_once = write_bytes("stayer", typed, 5s)
+    later = if at_once.is_closed() { "" } else { await_tug("stayer") }
+    expect pipe_in(typed) == at_once.bytes().utf8_lossy() + later
+  })
+}
+
 // ## An address's allowance of bottles
 // Every simulated client has the same address, so test/run.py tries a second one.
 
