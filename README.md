@@ -109,4 +109,5 @@ When `try` and `keep` are accepted, the words of their replies, which trial a co
 - That credit for designing, fastening and tying lasts just as long as the work does. The builders are compared with a ledger of a random crew's jobs.
 - Signing in, that no other password opens an account, and that a typed password isn't shown, logged or saved.
 - That confirmed work survives crashes and disk faults, and that players can act at the same time.
+- That a client that closes its sending side still gets its replies. They're compared with those of a client that stays.
 - The commands, pictures and news, and the limits on ships, crews and rates.

@@ -63,12 +63,13 @@ pub fn handle_connection(edit connection: listener.Connection) {
   }
 }
 
-// The pauses let a raising play out. A player who types something skips them.
+// The pauses let a raising play out. A player who types something skips them, and so does a client
+// that has closed its sending side, since it may still be reading.
 fn send_paced(edit connection: listener.Connection, pieces: [Text]) {
   for i, piece in pieces {
     if i > 0 {
       connection.mark_idle()
-      _ = connection.wait_for_input_or(never_woken, frame_pause, () => false)
+      _ = connection.wait_for_input_or(never_woken, frame_pause, () => false) catch :closed {}
     }
 
     connection.send(piece)
