@@ -169,16 +169,36 @@ test "a shutdown doesn't wait for an idle player" {
   })
 }
 
+const dozed = "! You've dozed off, so the giant carries you home.\n"
+
 test "silence ends a connection after five minutes at the gate, and an hour in the yard" {
   with_server(() => {
     sign_up("ann")
     connect("stranger")
-    dozed = "! You've dozed off, so the giant carries you home.\n"
     for (connection, delay) in [("stranger", 4m), ("ann", 53m)] {
       wait(delay)  // That's a minute short of its limit.
       expect listen(connection) == ""
       wait(2m)
       expect listen(connection) == dozed
+    }
+  })
+}
+
+test "a player may take an hour over a line, and hears the news meanwhile" {
+  with_server(() => {
+    for player in ["ann", "bo"] { sign_up(player) }
+    expect write_bytes("ann", "she", 1s).bytes().is_empty()
+    wait(3m)
+    _ = play("bo", ["say hello"])
+    expect listen("ann") == "* bo says: hello\n"
+
+    wait(56m)
+    if each(true, false) {
+      expect send("ann", "lf") == "The giant's shelf holds 0 ships.\n"
+    } else {
+      expect listen("ann") == ""
+      wait(61s)
+      expect listen("ann") == dozed
     }
   })
 }
