@@ -203,6 +203,44 @@ test "a player may take an hour over a line, and hears the news meanwhile" {
   })
 }
 
+test "wherever in a line a pause comes, it may last just as long as one between lines" {
+  set_time_limit(120s)
+  (limit, line, reply) = each(
+    (5m, "signup ann tar-and-twine\r\n", "Welcome to the yard, ann."),
+    (1h, "shelf\r\n", "The giant's shelf holds 0 ships."),
+    (1h, "{"x".repeat(600)}\r\n", "! That line is too long."),
+  )
+  typed = each(0, 1, line.size - 2, line.size - 1)
+  with_server(() => {
+    if limit == 5m { connect("ann") } else { sign_up("ann") }
+
+    // A pause before the line isn't counted against it.
+    if typed > 0 { wait(each(0s, limit - 10s)) }
+    expect write_bytes("ann", line[..typed], 1s).bytes().is_empty()
+    wait(limit - 10s)
+    expect listen("ann") == ""
+
+    if each(true, false) {
+      expect write_bytes("ann", line[typed..], 5s).bytes().starts_with(reply)
+    } else {
+      wait(20s)
+      expect listen("ann") == dozed
+    }
+  })
+}
+
+test "a line at the gate may have many pauses, so long as none is five minutes" {
+  with_server(() => {
+    connect("ann")
+    for key in "signup ann tar".chars {
+      expect write_bytes("ann", "{key}", 1s).bytes().is_empty()
+      wait(4m)
+    }
+
+    expect send("ann", "-and-twine").starts_with("Welcome to the yard, ann.")
+  })
+}
+
 test "a player comes back to the ship as they left it" {
   with_server(() => {
     sign_up("ann")
