@@ -59,6 +59,6 @@ The game's `help` pages give the rules of designing, fastening, rigging, trying,
 - A restart renews an address's allowances, and an IPv6 /48 counts as one address.
 - Long talk is broken at spaces where it can be, dropping only those, and otherwise between Unicode characters, even if one is an accent on the last. Its speaker sees the same breaks as everyone else. No other news comes between its lines, which count as one notice.
 - A password is one word of 8 characters or more, in UTF-8, and can't be a common one.
-- At the gate, a line of over 256 bytes, a wrong password or an unknown command closes the connection. So do five silent minutes there, or a silent hour in the yard.
+- At the gate, a line of over 256 bytes, a wrong password or an unknown command closes the connection. So do five silent minutes there, or a silent hour in the yard, whether between lines or within one. A line may also be cut off an hour after it began.
 - A client that closes its sending side gets the whole reply to each whole line that it sent, without pauses, and then the connection closes. A last line with no newline isn't run.
 - News isn't kept for players who are away, or who fall 1,000 notices behind.

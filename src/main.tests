@@ -241,6 +241,18 @@ test "a line at the gate may have many pauses, so long as none is five minutes" 
   })
 }
 
+test "each line has an hour of its own, even after a blank one or a raising" {
+  with_server(() => {
+    rig_raft(["ann"])
+    _ = write_bytes("ann", each(" ", "yard"), 1s)
+    expect await_tug("ann").contains("The giant shelves")
+    wait(50m)
+    _ = write_bytes("ann", "\nshe", 1s)
+    wait(59m)
+    expect send("ann", "lf").starts_with("The giant's shelf holds 1 ship.")
+  })
+}
+
 test "a player comes back to the ship as they left it" {
   with_server(() => {
     sign_up("ann")

@@ -30,7 +30,7 @@ const bottles = rate.Rate { name: "bottles", n: 100, per: 1h, burst: 100 }
 
 pub const options: listener.Options = listener.Options {
   idle_timeout: 5m,
-  request_read_timeout: 2m,
+  request_read_timeout: 1h,  // for a whole line. A pause within one is limited by `idle_timeout`.
   shutdown_timeout: 4s,
   files_per_connection: 0,
   memory_per_connection: 128 << 10,
