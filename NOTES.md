@@ -1,8 +1,7 @@
 # Notes
 
 ## Open questions about the spec
-- Should someone outside the crew be able to `keep`? Its ticket says that it works wherever `try` does, and anyone at a bottle may try it, but rule 6 says that only the crew can change a ship. Rule 6 stands, so they're told "You aren't in this crew", and can keep the same trial once they've been invited.
-- Should a trial that has been kept outlast a plain `try`? The ticket's first case mentions a second `keep` after one, but its rule and its fourth case say that any accepted trial replaces the last. The rule stands, so a second `keep` works before that `try`, and has nothing to keep after it.
+None.
 
 ## Rules that must always hold
 1. No part passes through glass or another part, on the way in or while it swings upright.
@@ -34,7 +33,8 @@ The game's `help` pages give the rules of designing, fastening, rigging, trying,
 - A trial that its SPANS stops has the caption "everything stops", as a raising does at the end of the giant's arm.
 - A trial or a tug tells whatever snag a longer pull would meet in a step that began within it, even if it's too short to finish another part's step. The snag, the threads that went taut and the spans at which everything stops are then the longer pull's. The parts are shown as they stood before the unfinished step, so `XX` can be ahead of them.
 - A trial refuses a line that's wrong first, then a player who isn't at an unfinished bottle, then a ship without threads, and then the first named part without one, even if there's no such part.
-- `keep` takes the last trial that was accepted on that connection, whatever its SPANS or verdict, and can take it again. A player's other connections have trials of their own.
+- `keep` takes the last trial that was accepted on that connection, whatever its SPANS or verdict, and can take it again. Any accepted trial replaces the last, so there's nothing to keep after a plain `try`. A player's other connections have trials of their own.
+- Only the crew can `keep`. Anyone else can keep the same trial once they've been invited.
 - A thread whose slack `keep` changes counts as tied by the keeper, for the plaque and for the giant. One that already has the slack that was tried is left just as it is: its rigger keeps the credit, and it doesn't bring the giant back. The reply and the news list both kinds.
 - `keep` refuses a line that's wrong first, then a player with no trial of slacks at the bottle that they're at, then a bottle that has been shelved or abandoned since, then the first named part without a thread, and then a player outside the crew.
 - After a tug that doesn't finish the ship, everything folds the way it rose, so a ship has to go up in one tug.
