@@ -1,6 +1,7 @@
 #!/usr/bin/env python3
 """Builds a ship with the most parts allowed on the real server, for a crowd to try and watch,
-and checks that it's still on the shelf after a kill. Then uses up an address's bottles.
+and checks that it's still on the shelf after a kill. The crowd also hears the longest talk, and
+the film is replayed through a pipe. Then uses up an address's bottles.
 The test runner sets PROGRAM and PORT."""
 import os
 import socket
@@ -70,6 +71,24 @@ def keep_every_slack(ann, crowd):
         fan.read_until(f"* {news}")
 
 
+def say_the_most(ann, crowd):
+    """Fills the longest line with bytes that aren't UTF-8, each of which is heard as three."""
+    ann.socket.sendall(b"say " + b"\xff" * 508 + b"\n")
+    lines = [f"* ann says: {chr(0xFFFD) * count}\n" for count in [22] * 23 + [2]]
+    for fan in crowd:
+        fan.read_until(lines[0])
+        assert [fan.lines.readline() for _ in lines[1:]] == lines[1:]
+
+
+def pipe_in_replays(count=250):
+    """Asks for a whole burst of films, and only reads them after closing its sending side."""
+    piper = Player("signup", "piper")
+    piper.send("\r\n".join(["replay 1"] * count))
+    piper.socket.shutdown(socket.SHUT_WR)
+    heard = piper.lines.read()
+    assert heard.count('"LOVELY,"') == count and heard.endswith("pushes the cork home.\n")
+
+
 def try_all_at_once(crowd, passerby, rounds=20):
     """If each of the passerby's commands waited for a round of trials, they'd finish last."""
     start = time.monotonic()
@@ -98,6 +117,7 @@ try:
     ann.work("hold", "in", *[f"tie mast{i} slack {2 * i}" for i in range(12)], "out")
     keep_every_slack(ann, crowd)
     try_all_at_once(crowd, Player("signup", "bo"))
+    say_the_most(ann, crowd)
     ann.work("release")
     for player in [ann] + crowd:
         player.read_until('* The giant shelves "Hedgehog", by ann.')
@@ -109,6 +129,7 @@ try:
     ann.send("shelf")
     ann.read_until("    | Built by ann")
     ann.read_until("    | 40 parts")
+    pipe_in_replays()
 
     server.terminate()
     ann.read_until("! The yard is closing.")
