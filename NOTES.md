@@ -53,7 +53,7 @@ The game's `help` pages give the rules of designing, fastening, rigging, trying,
 - A `move` to where the part already is counts as carrying it, but doesn't bring the giant back.
 - Workers inside a bottle only hear how its raising ended. Those outside see it played, and typing skips the pauses.
 - A ship has at most 40 parts and a crew of 20. An owner has at most 3 unfinished bottles, and can begin no more once 1,000 of theirs are shelved.
-- A hull section is at most 24 by 6, a mast 16 long on a post of 4, and a sail 10 by 16.
+- A hull section is at most 24 by 6, a mast 16 long on a post of 4, and a sail 10 by 16. A mast on a post of 4, or a hull section of 5 or 6 rows, can be made but fits no neck.
 - A player may send 5 commands a second, after a burst of 250, in lines of up to 512 bytes. An address may try 100 sign-ups an hour.
 - Every well-formed `begin` within an address's allowance counts, even if it's then refused, and abandoning a bottle gives nothing back. One past the allowance changes nothing and uses no bottle number. A line that's turned away for coming too fast isn't read, so it doesn't count.
 - A restart renews an address's allowances, and an IPv6 /48 counts as one address.
@@ -62,3 +62,5 @@ The game's `help` pages give the rules of designing, fastening, rigging, trying,
 - At the gate, a line of over 256 bytes, a wrong password or an unknown command closes the connection. So do five silent minutes there, or a silent hour in the yard, whether between lines or within one. A line may also be cut off an hour after it began.
 - A client that closes its sending side gets the whole reply to each whole line that it sent, without pauses, and then the connection closes. A last line with no newline isn't run.
 - News isn't kept for players who are away, or who fall 1,000 notices behind.
+- An invitation to a player who's away is never told to them, though they're in the crew.
+- `look` can't tell a worker called `nobody` from an empty bottle.
