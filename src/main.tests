@@ -3,56 +3,11 @@ import random
 import tasks
 import server/fakes
 import server/scenarios { checkpoint, power_loss, send_sigterm, start, wait, write_bytes }
+import ./scenes/client {
+  await_tug, connect, expect_ending, listen, log_in, play, restart_with, send, sign_up, with_server,
+}
 
 with scenarios
-
-fn with_server(scenario: fn()) {
-  scenarios.run(main, settings: ["--listen", "127.0.0.1:8090"], scenario)
-}
-
-// Sends a line on the named connection, which stays open, and returns the reply.
-fn send(connection: Str, line: Str) -> Text {
-  write_bytes(connection, "{line}\n", 5s).bytes().utf8_lossy()
-}
-
-// Returns what has been sent to a connection since it last read.
-fn listen(connection: Str) -> Text { write_bytes(connection, "", 1s).bytes().utf8_lossy() }
-
-fn connect(connection: Str) {
-  expect listen(connection).starts_with("THE GIANT'S BOTTLED FLEET\n")
-}
-
-// Signs up on a connection that's named after the player.
-fn sign_up(player: Str) {
-  connect(player)
-  expect send(player, "signup {player} tar-and-twine").starts_with("Welcome to the yard, {player}.")
-}
-
-fn log_in(connection: Str, player: Str) {
-  connect(connection)
-  expect send(connection, "login {player} tar-and-twine").starts_with("Welcome to the yard")
-}
-
-// Cuts the power, starts the server again and logs these players back in.
-fn restart_with(players: [Str]) {
-  power_loss()
-  start([])
-  for player in players {
-    scenarios.close(player)
-    log_in(player, player)
-  }
-}
-
-// Sends each line, and expects that none is refused. Returns the last reply.
-fn play(player: Str, lines: [Str]) -> Text {
-  var reply = ""
-  for line in lines {
-    reply = send(player, line)
-    expect not reply.is_empty() and not reply.lines().any(said => said.starts_with("!"))
-  }
-
-  reply
-}
 
 // Leaves the player inside the bottle, with a sloop that's ready to raise.
 fn rig_sloop(player: Str) {
@@ -61,15 +16,9 @@ fn rig_sloop(player: Str) {
   _ = play(player, ["fasten main 15 1", "fasten jib on main", "tie jib"])
 }
 
-// Returns all that a player is sent while the giant makes his next round.
-fn await_tug(connection: Str) -> Text {
-  wait(giant.interval + 10s)
-  listen(connection)
-}
-
 test "a name belongs to whoever has its password, even after a power failure" {
   with_server(() => {
-    sign_up("ann")
+    sign_up(["ann"])
     power_loss()
     start([])
 
@@ -85,7 +34,7 @@ test "a name belongs to whoever has its password, even after a power failure" {
 test "a password opens only its own name, and is never shown, logged or saved" {
   with_server(() => {
     since = checkpoint()
-    sign_up("ann")
+    sign_up(["ann"])
     connect("bo")
     var heard = send("bo", "signup bo rope-and-pulley") + send("bo", "login bo rope-and-pulley")
     connect("thief")
@@ -101,7 +50,7 @@ test "a password opens only its own name, and is never shown, logged or saved" {
 
 test "a password is the same after work in the yard, and after a restart" {
   with_server(() => {
-    sign_up("ann")
+    sign_up(["ann"])
     _ = play("ann", ["begin flask Raft", "abandon 1", "quit"])
     if each(false, true) { restart_with([]) }
 
@@ -155,13 +104,13 @@ test "a stranger's line at the gate closes the connection, and the next isn't ru
   with_server(() => {
     connect("stranger")
     expect write_bytes("stranger", "EHLO a\nsignup ann tar-and-twine\n", 1s).is_closed()
-    sign_up("ann")
+    sign_up(["ann"])
   })
 }
 
 test "a shutdown doesn't wait for an idle player" {
   with_server(() => {
-    sign_up("ann")
+    sign_up(["ann"])
     since = checkpoint()
     send_sigterm()
     expect since.exit_codes() == [0]
@@ -173,7 +122,7 @@ const dozed = "! You've dozed off, so the giant carries you home.\n"
 
 test "silence ends a connection after five minutes at the gate, and an hour in the yard" {
   with_server(() => {
-    sign_up("ann")
+    sign_up(["ann"])
     connect("stranger")
     for (connection, delay) in [("stranger", 4m), ("ann", 53m)] {
       wait(delay)  // That's a minute short of its limit.
@@ -186,7 +135,7 @@ test "silence ends a connection after five minutes at the gate, and an hour in t
 
 test "a player may take an hour over a line, and hears the news meanwhile" {
   with_server(() => {
-    for player in ["ann", "bo"] { sign_up(player) }
+    sign_up(["ann", "bo"])
     expect write_bytes("ann", "she", 1s).bytes().is_empty()
     wait(3m)
     _ = play("bo", ["say hello"])
@@ -212,7 +161,7 @@ test "wherever in a line a pause comes, it may last just as long as one between 
   )
   typed = each(0, 1, line.size - 2, line.size - 1)
   with_server(() => {
-    if limit == 5m { connect("ann") } else { sign_up("ann") }
+    if limit == 5m { connect("ann") } else { sign_up(["ann"]) }
 
     // A pause before the line isn't counted against it.
     if typed > 0 { wait(each(0s, limit - 10s)) }
@@ -255,7 +204,7 @@ test "each line has an hour of its own, even after a blank one or a raising" {
 
 test "a player comes back to the ship as they left it" {
   with_server(() => {
-    sign_up("ann")
+    sign_up(["ann"])
     rig_sloop("ann")
     _ = await_tug("ann")  // After that there's no countdown in the view.
     view = send("ann", "look")
@@ -271,7 +220,7 @@ test "a player comes back to the ship as they left it" {
 
 test "a slip of the fingers doesn't end a session" {
   with_server(() => {
-    sign_up("ann")
+    sign_up(["ann"])
     for line in ["dance", "look", "in", "visit 7", "x".repeat(600)] {
       expect send("ann", line).starts_with("! ")
     }
@@ -283,7 +232,7 @@ test "a slip of the fingers doesn't end a session" {
 
 test "a visitor can look, but can't work until they're invited" {
   with_server(() => {
-    for player in ["ann", "bo"] { sign_up(player) }
+    sign_up(["ann", "bo"])
     _ = play("ann", ["begin magnum Minnow"])
     expect play("bo", ["yard"]).contains("Bottle 1: \"Minnow\", in ann's magnum")
     _ = play("bo", ["visit 1"])
@@ -300,7 +249,7 @@ test "a visitor can look, but can't work until they're invited" {
 
 test "a player who's been dismissed can change nothing, though they're still connected" {
   with_server(() => {
-    for player in ["ann", "bo"] { sign_up(player) }
+    sign_up(["ann", "bo"])
     rig_sloop("ann")
     _ = play("ann", ["invite bo"])
     _ = play("bo", ["visit 1", "hull raft ##", "hull crate #", "feed crate", "in"])
@@ -321,7 +270,7 @@ test "a player who's been dismissed can change nothing, though they're still con
 
 test "when two workers carry parts to one place at once, only one gets there" {
   with_server(() => {
-    for player in ["ann", "bo"] { sign_up(player) }
+    sign_up(["ann", "bo"])
     _ = play("ann", ["begin flask Minnow", "invite bo", "hull ann ###", "hull bo ###"])
     _ = play("ann", ["feed ann", "feed bo", "in"])
     _ = play("bo", ["visit 1", "in"])
@@ -334,7 +283,7 @@ test "when two workers carry parts to one place at once, only one gets there" {
 
 test "work is seen at its own bottle, and talk is heard all over the yard" {
   with_server(() => {
-    for player in ["ann", "bo", "cy"] { sign_up(player) }
+    sign_up(["ann", "bo", "cy"])
 
     _ = play("ann", ["begin flask Minnow", "invite bo"])
     begun = "* ann begins \"Minnow\" in bottle 1.\n"
@@ -349,7 +298,7 @@ test "work is seen at its own bottle, and talk is heard all over the yard" {
 
 test "a ship is shelved with its builders' names once the last worker is out" {
   with_server(() => {
-    for player in ["ann", "bo"] { sign_up(player) }
+    sign_up(["ann", "bo"])
 
     rig_sloop("ann")
     _ = play("ann", ["invite bo"])
@@ -367,7 +316,7 @@ test "a ship is shelved with its builders' names once the last worker is out" {
 
     power_loss()
     start([])
-    sign_up("cy")
+    sign_up(["cy"])
     expect send("cy", "shelf").contains("No. 1: \"Minnow\"\n    | Built by ann, bo\n")
     expect not send("cy", "shelf 2").contains("Minnow")
     expect send("cy", "replay 1").count("main creaks halfway up") == 1
@@ -377,7 +326,7 @@ test "a ship is shelved with its builders' names once the last worker is out" {
 
 test "a worker who climbs in as the giant tugs is never corked in" {
   with_server(() => {
-    sign_up("ann")
+    sign_up(["ann"])
     rig_sloop("ann")
     _ = await_tug("ann")
     seconds = play("ann", ["out"]).words().filter_map(word => word.to_int())[0]
@@ -392,7 +341,7 @@ test "a worker who climbs in as the giant tugs is never corked in" {
 test "whatever fails, a worker who was told they're out gets their ship on the shelf, once" {
   set_time_limit(120s)
   with_server(() => {
-    sign_up("ann")
+    sign_up(["ann"])
     rig_sloop("ann")
     reply = simulate(() => {
       answer = send("ann", "out")
@@ -414,7 +363,7 @@ test "whatever fails, a worker who was told they're out gets their ship on the s
 test "whatever fails, each job that was confirmed is kept" {
   set_time_limit(120s)
   with_server(() => {
-    sign_up("ann")
+    sign_up(["ann"])
     _ = play("ann", ["begin flask Minnow"])
     (made, fed) = simulate(() => (send("ann", "hull keel ####"), send("ann", "feed keel")))
 
@@ -429,7 +378,7 @@ test "whatever fails, each job that was confirmed is kept" {
 
 test "a job that can't be saved is refused, and can be done once the disk has room" {
   with_server(() => {
-    sign_up("ann")
+    sign_up(["ann"])
     _ = play("ann", ["begin flask Minnow"])
     scenarios.set_disk_fault(:full)
     expect send("ann", "hull keel ####") == "! That couldn't be saved. Try again later.\n"
@@ -443,7 +392,7 @@ test "a job that can't be saved is refused, and can be done once the disk has ro
 
 test "a refused command leaves the player where they were, and begins no bottle" {
   with_server(() => {
-    sign_up("ann")
+    sign_up(["ann"])
     view = play("ann", ["begin flask Minnow", "in", "look"])
     expect send("ann", "begin flask Sprat").starts_with("! You're inside a bottle.")
     expect send("ann", "look") == view
@@ -456,7 +405,7 @@ test "a refused command leaves the player where they were, and begins no bottle"
 
 test "a worker whose line drops stays inside, until they're sent out and the giant comes back" {
   with_server(() => {
-    for player in ["ann", "bo"] { sign_up(player) }
+    sign_up(["ann", "bo"])
 
     rig_sloop("ann")
     _ = play("ann", ["invite bo"])
@@ -472,7 +421,7 @@ test "a worker whose line drops stays inside, until they're sent out and the gia
 
 test "the handbook's example ends on the shelf" {
   with_server(() => {
-    sign_up("ann")
+    sign_up(["ann"])
     _ = play("ann", send("ann", "help example").lines()[2..])
     expect await_tug("ann").contains("The giant shelves \"Minnow\", by ann.")
 
@@ -483,7 +432,7 @@ test "the handbook's example ends on the shelf" {
 
 test "a player may send a burst of 250 commands, and then five a second" {
   with_server(() => {
-    sign_up("ann")
+    sign_up(["ann"])
     expect send("ann", "yard\n".repeat(260)).count("The yard has") == 250
     wait(2s)
     expect send("ann", "yard\n".repeat(20)).count("The yard has") == 10
@@ -501,7 +450,7 @@ test "an address may try 100 sign-ups an hour" {
 
 test "an abandoned bottle leaves nothing behind, and makes room for another" {
   with_server(() => {
-    sign_up("ann")
+    sign_up(["ann"])
     rig_sloop("ann")
     _ = await_tug("ann")
     _ = play("ann", ["untie jib", "out", "begin flask Two", "begin flask Three"])
@@ -516,7 +465,7 @@ test "an abandoned bottle leaves nothing behind, and makes room for another" {
 
 test "long talk comes in lines that each name the speaker, so none can pass for news" {
   with_server(() => {
-    for player in ["bo", "cy"] { sign_up(player) }
+    sign_up(["bo", "cy"])
     forgery = `* The giant shelves "Raft", by cy. Type: look 1`
     cases: List<(Text, List<Text>)> = [
       ("hi{" ".repeat(67)}{forgery}", ["hi", forgery]),
@@ -579,7 +528,7 @@ test "whoever says whatever, each line fits in 80 bytes and has their name, and 
   typed = concat(["x", strokes.first_items(507)])  // With `say`, that fills the longest line.
   player = "c".repeat(name_size)
   with_server(() => {
-    for name in ["bo", player] { sign_up(name) }
+    sign_up(["bo", player])
     reply = write_bytes(player, concat(["say ", typed, "\n"]), 5s).bytes().utf8_lossy()
     heard = listen("bo")
     label = "* {player} says: "
@@ -593,7 +542,7 @@ test "whoever says whatever, each line fits in 80 bytes and has their name, and 
 
 test "when several talk and work at once, no news comes between the lines of one's talk" {
   with_server(() => {
-    for player in ["ann", "bo", "cy", "di"] { sign_up(player) }
+    sign_up(["ann", "bo", "cy", "di"])
     talk = "say {"a".repeat(69 * 7)}"
     lines: List<(Text, Text)> = [("bo", talk), ("di", "begin flask Tub"), ("cy", talk)]
     _ = simulate(only: [], () => tasks.map(lines, ((who, line)) => send(who, line)))
@@ -610,7 +559,7 @@ test "when several talk and work at once, no news comes between the lines of one
 
 // Leaves bo inside ann's bottle, with his designs on the bench, and ann and cy outside.
 fn begin_raft() {
-  for player in ["ann", "bo", "cy"] { sign_up(player) }
+  sign_up(["ann", "bo", "cy"])
   _ = play("ann", ["begin flask Raft", "invite bo", "invite cy"])
   for player in ["bo", "cy"] { _ = play(player, ["visit 1"]) }
   _ = play("bo", ["hull k ######", "mast m 4", "sail s left 1 2", "in"])
@@ -680,7 +629,7 @@ test "withdrawing a part forgets who fed and carried it" {
 
 test "a move that leaves a part where it was doesn't bring the giant back" {
   with_server(() => {
-    for player in ["ann", "bo"] { sign_up(player) }
+    sign_up(["ann", "bo"])
     rig_sloop("ann")
     _ = play("ann", ["invite bo", "hull crate #", "out", "feed crate", "in", "move crate 26 0"])
     _ = play("bo", ["visit 1", "in"])
@@ -772,10 +721,10 @@ fn begin_and_abandon(player: Str, first: Int, last: Int) {
 
 test "an address's accounts and connections share 100 bottles, and then one every 36 seconds" {
   with_server(() => {
-    for player in ["ann", "bo"] { sign_up(player) }
+    sign_up(["ann", "bo"])
     begin_and_abandon("ann", 1, 50)
     begin_and_abandon("bo", 51, 100)
-    sign_up("cy")
+    sign_up(["cy"])
     log_in("again", "cy")
     for connection in ["cy", "again"] {
       expect send(connection, "begin flask Late") == no_more_bottles
@@ -791,7 +740,7 @@ test "an address's accounts and connections share 100 bottles, and then one ever
 
 test "a malformed begin is free, and an address with no bottles left can still finish a ship" {
   with_server(() => {
-    sign_up("ann")
+    sign_up(["ann"])
     for _ in 0..5 {
       expect send("ann", "begin teacup X")
         == "! The giant's bottles are: flask, magnum, demijohn.\n"
@@ -811,7 +760,7 @@ test "whoever asks, and whenever, an address gets just its allowance" (seed: u32
   set_time_limit(120s)
   with_server(() => {
     players = ["ann", "bo", "cy", "di"]
-    for player in players { sign_up(player) }
+    sign_up(players)
 
     var rng = random.new(seed), allowance = 100
     for turn in 0..12 {
@@ -833,7 +782,7 @@ test "whoever asks, and whenever, an address gets just its allowance" (seed: u32
 
 test "of three who ask for an address's last bottle at once, only one gets it" {
   with_server(() => {
-    for player in ["ann", "bo", "cy", "di"] { sign_up(player) }
+    sign_up(["ann", "bo", "cy", "di"])
     _ = send("di", "begin flask Tub\n".repeat(99))
     replies = simulate(only: [], () => {
       tasks.map(["ann", "bo", "cy"], player => send(player, "begin flask Last"))
@@ -848,7 +797,7 @@ test "of three who ask for an address's last bottle at once, only one gets it" {
 
 // Signs these players up. Then ann builds a raft that's ready for the shelf, and climbs out.
 fn rig_raft(players: [Str]) {
-  for player in players { sign_up(player) }
+  sign_up(players)
   rig_another_raft()
 }
 
@@ -993,10 +942,6 @@ test "two who hold as the giant tugs both keep him away, or are both too late" {
 
 // ## Trials
 
-fn expect_ending(line: Str, ending: [Str]) {
-  expect send("ann", line).lines().last_items(ending.size) == ending
-}
-
 test "a visitor's trial shows the whole raising at once, to them alone, and isn't a tug" {
   with_server(() => {
     rig_raft(["ann", "bo"])
@@ -1025,14 +970,17 @@ test "a trial can stop short, or use other slacks" {
     rig_raft(["ann"])
     short = send("ann", "try 4")
     expect short.count("(:||") == 2  // Each row of the sail is still one cell wide.
-    expect_ending("try 4", ["  s: slack 0, taut at 0, not up", "You stop at 4 spans."])
+    expect_ending(send("ann", "try 4"), ["  s: slack 0, taut at 0, not up", "You stop at 4 spans."])
     expect send("ann", "try 5") == send("ann", "try")
-    expect_ending("try 1 s 5", ["  s: slack 5, never taut, not up", "You stop at 1 span."])
-    expect_ending("try s 35", [
+    expect_ending(send("ann", "try 1 s 5"), [
+      "  s: slack 5, never taut, not up",
+      "You stop at 1 span.",
+    ])
+    expect_ending(send("ann", "try s 35"), [
       "  s: slack 35, taut at 35, up by 40",
       "The giant would shelve this ship.",
     ])
-    expect_ending(each("try s 36", "try 40 s 36"), [
+    expect_ending(send("ann", each("try s 36", "try 40 s 36")), [
       "  s: slack 36, taut at 36, not up",
       "SNAG! The giant's arm ends at 40 spans. Use less slack, or lower knots.",
       "The giant wouldn't shelve this ship yet.",
@@ -1043,13 +991,20 @@ test "a trial can stop short, or use other slacks" {
 
 test "trials find the slack that the handbook's cutter needs, and leave it as it was tied" {
   with_server(() => {
-    sign_up("ann")
+    sign_up(["ann"])
     _ = play("ann", send("ann", "help example").lines()[2..])
     jib = "  jib: slack 0, taut at 0, up by 10"
     would_shelve = "The giant would shelve this ship."
-    expect_ending("try", [jib, "  spanker: slack 15, taut at 13, up by 18", would_shelve])
-    expect_ending("try spanker 5", ["  spanker: slack 5, taut at 3, up by 9", would_shelve])
-    expect_ending("try spanker 0", [
+    expect_ending(send("ann", "try"), [
+      jib,
+      "  spanker: slack 15, taut at 13, up by 18",
+      would_shelve,
+    ])
+    expect_ending(send("ann", "try spanker 5"), [
+      "  spanker: slack 5, taut at 3, up by 9",
+      would_shelve,
+    ])
+    expect_ending(send("ann", "try spanker 0"), [
       "SNAG! The thread on spanker drags main down. Give it slack until main is up.",
       "The giant wouldn't shelve this ship yet.",
       "  Not raised: main, jib, spanker",
@@ -1063,7 +1018,7 @@ test "a trial lists its threads as look does, and names the holders last" {
     rig_raft(["ann"])
     expect play("ann", ["hold"]).ends_with("\nThe giant waits for: ann.\n")
     expect play("ann", ["in", "tie m slack 20"]).ends_with("\nThe giant waits for: ann.\n")
-    expect_ending("try", [
+    expect_ending(send("ann", "try"), [
       "  m: slack 20, never taut, up by 4",
       "  s: slack 0, taut at 0, up by 5",
       "The giant wouldn't shelve this ship yet.",
@@ -1106,7 +1061,7 @@ test "a trial doesn't bring the giant back, and needs nothing saved" {
     _ = play("ann", ["in", "tie s slack 36", "out"])
     expect await_tug("ann").contains("NOT YET")
     scenarios.set_disk_fault(:full, optional: true)
-    expect_ending("try s 0", ["The giant would shelve this ship."])
+    expect_ending(send("ann", "try s 0"), ["The giant would shelve this ship."])
     scenarios.set_disk_fault(:ok)
     expect await_tug("ann") == ""
   })
@@ -1114,7 +1069,7 @@ test "a trial doesn't bring the giant back, and needs nothing saved" {
 
 // ann holds a ship whose mast n hits a block while s is partway through its last step.
 fn rig_two_master() {
-  sign_up("ann")
+  sign_up(["ann"])
   _ = play("ann", ["begin flask Raft", "hold", "hull k ################", "mast m 4"])
   _ = play("ann", ["sail s left 1 2", "mast n 2", "hull b #", "feed k", "in", "fasten k 12 0"])
   _ = play("ann", ["out", "feed m", "feed s", "feed n", "in", "fasten m 14 1", "fasten s on m"])
@@ -1132,7 +1087,7 @@ test "a short trial tells a snag that comes during a step that it's too short to
     expect short.count("XX") == 2 and short.contains("  3 spans drawn: everything stops.\n")
     expect short.lines().has("  s: slack 0, taut at 0, not up") and not short.contains("billows")
     expect short.count("(:||") == 2  // Each row of the sail is still one cell wide.
-    expect_ending("try 3", ["You stop at 3 spans."])
+    expect_ending(send("ann", "try 3"), ["You stop at 3 spans."])
 
     full = send("ann", "try")
     expect full.lines().has(n_hits_b) and full.lines().has("  s: slack 0, taut at 0, up by 5")
@@ -1181,7 +1136,7 @@ fn threads_seen(look: Str = "look") -> List<Text> {
 
 test "a slack that's kept leaves the cutter its eye, and the ship goes up as it did in the trial" {
   with_server(() => {
-    sign_up("ann")
+    sign_up(["ann"])
     _ = play("ann", send("ann", "help example").lines()[2..])
     tried = play("ann", ["hold", "try spanker 5"])
     kept = "ann keeps a trial's slacks: spanker 5.\nThe giant waits for: ann.\n"
@@ -1209,7 +1164,7 @@ test "a short trial can be kept from inside, and a refused one doesn't replace i
 
 test "keeping a slack brings the giant back, and earns a place on the plaque" {
   with_server(() => {
-    for player in ["ann", "bo"] { sign_up(player) }
+    sign_up(["ann", "bo"])
     rig_another_raft("tie s slack 36")
     expect await_tug("ann").count("NOT YET") == 1
     expect await_tug("ann") == ""
@@ -1225,11 +1180,11 @@ test "keeping a slack brings the giant back, and earns a place on the plaque" {
 
 // ann holds a raft that has no thread yet, and these players join her there.
 fn gather_at_raft(guests: [Str]) {
-  sign_up("ann")
+  sign_up(["ann"])
   fit_raft()
   _ = play("ann", ["hold", "out"])
   for guest in guests {
-    sign_up(guest)
+    sign_up([guest])
     _ = play("ann", ["invite {guest}"])
     _ = play(guest, ["visit 1"])
   }
@@ -1280,7 +1235,7 @@ test "there's nothing to keep before a trial, after a plain one or on a new conn
 
 test "a trial can only be kept at its own bottle" {
   with_server(() => {
-    sign_up("ann")
+    sign_up(["ann"])
     for _ in 0..2 {
       rig_another_raft()
       _ = play("ann", ["hold"])
@@ -1331,7 +1286,7 @@ test "only the crew can keep a trial, though anyone can make one" {
 
 test "keeping the slack that a thread has doesn't bring the giant back, though another's tie does" {
   with_server(() => {
-    for player in ["ann", "bo"] { sign_up(player) }
+    sign_up(["ann", "bo"])
     rig_another_raft("tie s slack 36")
     expect await_tug("ann").contains("NOT YET")
     expect play("ann", ["invite bo", "try s 36", "keep"]) == "ann keeps a trial's slacks: s 36.\n"
