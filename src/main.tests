@@ -6,15 +6,13 @@ import server/scenarios { checkpoint, power_loss, send_sigterm, start, wait, wri
 import ./scenes/client {
   await_tug, connect, expect_ending, listen, log_in, play, restart_with, send, sign_up, with_server,
 }
+import ./scenes/ships {
+  assemble_raft, begin_raft, build_raft, design_raft, expect_anns_raft_shelved_at_first_tug,
+  expect_no_tug, expect_raft_shelved_by, rig_cutter, rig_raft, rig_sloop, rig_two_master,
+  wait_to_race_the_giant,
+}
 
 with scenarios
-
-// Leaves the player inside the bottle, with a sloop that's ready to raise.
-fn rig_sloop(player: Str) {
-  _ = play(player, ["begin flask Minnow", "hull keel ########", "mast main 8", "sail jib left 1 2"])
-  _ = play(player, ["feed keel", "feed main", "feed jib", "in", "fasten keel 12 0"])
-  _ = play(player, ["fasten main 15 1", "fasten jib on main", "tie jib"])
-}
 
 test "a name belongs to whoever has its password, even after a power failure" {
   with_server(() => {
@@ -192,7 +190,8 @@ test "a line at the gate may have many pauses, so long as none is five minutes" 
 
 test "each line has an hour of its own, even after a blank one or a raising" {
   with_server(() => {
-    rig_raft(["ann"])
+    sign_up(["ann"])
+    rig_raft()
     _ = write_bytes("ann", each(" ", "yard"), 1s)
     expect await_tug("ann").contains("The giant shelves")
     wait(50m)
@@ -205,7 +204,7 @@ test "each line has an hour of its own, even after a blank one or a raising" {
 test "a player comes back to the ship as they left it" {
   with_server(() => {
     sign_up(["ann"])
-    rig_sloop("ann")
+    rig_sloop()
     _ = await_tug("ann")  // After that there's no countdown in the view.
     view = send("ann", "look")
     expect view.contains("  jib: sail 2 by 2, opens left; fastened at 21 3; tied slack 0\n")
@@ -250,7 +249,7 @@ test "a visitor can look, but can't work until they're invited" {
 test "a player who's been dismissed can change nothing, though they're still connected" {
   with_server(() => {
     sign_up(["ann", "bo"])
-    rig_sloop("ann")
+    rig_sloop()
     _ = play("ann", ["invite bo"])
     _ = play("bo", ["visit 1", "hull raft ##", "hull crate #", "feed crate", "in"])
     _ = play("ann", ["dismiss bo"])
@@ -300,7 +299,7 @@ test "a ship is shelved with its builders' names once the last worker is out" {
   with_server(() => {
     sign_up(["ann", "bo"])
 
-    rig_sloop("ann")
+    rig_sloop()
     _ = play("ann", ["invite bo"])
     _ = play("bo", ["visit 1", "in", "tie main"])
     _ = play("ann", ["out"])
@@ -327,10 +326,9 @@ test "a ship is shelved with its builders' names once the last worker is out" {
 test "a worker who climbs in as the giant tugs is never corked in" {
   with_server(() => {
     sign_up(["ann"])
-    rig_sloop("ann")
+    rig_sloop()
     _ = await_tug("ann")
-    seconds = play("ann", ["out"]).words().filter_map(word => word.to_int())[0]
-    wait(Duration.from_seconds(seconds) - each(1200ms, 600ms, 0ms))
+    wait_to_race_the_giant(play("ann", ["out"]))
     reply = simulate(only: [], () => send("ann", "in"))
 
     _ = await_tug("ann")
@@ -342,7 +340,7 @@ test "whatever fails, a worker who was told they're out gets their ship on the s
   set_time_limit(120s)
   with_server(() => {
     sign_up(["ann"])
-    rig_sloop("ann")
+    rig_sloop()
     reply = simulate(() => {
       answer = send("ann", "out")
       wait(giant.interval)
@@ -407,7 +405,7 @@ test "a worker whose line drops stays inside, until they're sent out and the gia
   with_server(() => {
     sign_up(["ann", "bo"])
 
-    rig_sloop("ann")
+    rig_sloop()
     _ = play("ann", ["invite bo"])
     _ = play("bo", ["visit 1", "in"])
     _ = play("ann", ["out"])
@@ -422,7 +420,7 @@ test "a worker whose line drops stays inside, until they're sent out and the gia
 test "the handbook's example ends on the shelf" {
   with_server(() => {
     sign_up(["ann"])
-    _ = play("ann", send("ann", "help example").lines()[2..])
+    rig_cutter()
     expect await_tug("ann").contains("The giant shelves \"Minnow\", by ann.")
 
     // It's shown corked, with its mast upright and both sails set.
@@ -451,7 +449,7 @@ test "an address may try 100 sign-ups an hour" {
 test "an abandoned bottle leaves nothing behind, and makes room for another" {
   with_server(() => {
     sign_up(["ann"])
-    rig_sloop("ann")
+    rig_sloop()
     _ = await_tug("ann")
     _ = play("ann", ["untie jib", "out", "begin flask Two", "begin flask Three"])
     expect send("ann", "begin flask Four").starts_with("! You have 3 bottles already.")
@@ -557,34 +555,13 @@ test "when several talk and work at once, no news comes between the lines of one
 
 // ## Who's on the plaque
 
-// Leaves bo inside ann's bottle, with his designs on the bench, and ann and cy outside.
-fn begin_raft() {
-  sign_up(["ann", "bo", "cy"])
-  _ = play("ann", ["begin flask Raft", "invite bo", "invite cy"])
-  for player in ["bo", "cy"] { _ = play(player, ["visit 1"]) }
-  _ = play("bo", ["hull k ######", "mast m 4", "sail s left 1 2", "in"])
-}
-
-// ann feeds each part, and bo fastens it. `meanwhile` comes just after she has fed the hull.
-fn build_raft(meanwhile: fn()) {
-  _ = play("ann", ["feed k"])
-  meanwhile()
-  _ = play("bo", ["fasten k 12 0"])
-  _ = play("ann", ["feed m"])
-  _ = play("bo", ["fasten m 14 1"])
-  _ = play("ann", ["feed s"])
-  _ = play("bo", ["fasten s on m", "tie s", "out"])
-}
-
-fn expect_raft_shelved_by(builders: Str) {
-  expect await_tug("ann").ends_with("* The giant shelves \"Raft\", by {builders}. Type: look 1\n")
-  expect send("ann", "look 1").contains("    | Built by {builders}\n")
-}
-
 test "whoever feeds the parts is on the plaque and in the news" {
   with_server(() => {
-    begin_raft()
-    build_raft(() => {})
+    sign_up(["ann", "bo", "cy"])
+    begin_raft(["bo", "cy"])
+    design_raft("bo")
+    assemble_raft("bo", () => {})
+    _ = play("bo", ["in", "tie s", "out"])
     expect_raft_shelved_by("ann, bo")
   })
 }
@@ -592,37 +569,46 @@ test "whoever feeds the parts is on the plaque and in the news" {
 test "a part's last carrier is on the plaque, despite a dismissal and a restart" {
   with_server(() => {
     is_carried_again = each(false, true)
-    begin_raft()
-    build_raft(() => {
+    sign_up(["ann", "bo", "cy"])
+    begin_raft(["bo", "cy"])
+    design_raft("bo")
+    assemble_raft("bo", () => {
       _ = play("cy", ["in", "move k 12 3", "out"])
       _ = play("ann", ["dismiss cy"])
       restart_with(["ann", "bo"])
-      if is_carried_again { _ = play("bo", ["move k 12 2"]) }
+      if is_carried_again { _ = play("bo", ["in", "move k 12 2", "out"]) }
     })
 
+    _ = play("bo", ["in", "tie s", "out"])
     expect_raft_shelved_by(if is_carried_again { "ann, bo" } else { "ann, bo, cy" })
   })
 }
 
 test "a move that's refused earns no place on the plaque" {
   with_server(() => {
-    begin_raft()
-    build_raft(() => {
+    sign_up(["ann", "bo", "cy"])
+    begin_raft(["bo", "cy"])
+    design_raft("bo")
+    assemble_raft("bo", () => {
       _ = play("cy", ["in"])
       expect send("cy", "move k 0 0").starts_with("! k won't go: it hits the glass")
       _ = play("cy", ["out"])
     })
 
+    _ = play("bo", ["in", "tie s", "out"])
     expect_raft_shelved_by("ann, bo")
   })
 }
 
 test "withdrawing a part forgets who fed and carried it" {
   with_server(() => {
-    begin_raft()
+    sign_up(["ann", "bo", "cy"])
+    begin_raft(["bo", "cy"])
+    design_raft("bo")
     _ = play("cy", ["feed k", "in", "move k 12 3", "out"])
     _ = play("bo", ["withdraw k"])
-    build_raft(() => {})
+    assemble_raft("bo", () => {})
+    _ = play("bo", ["in", "tie s", "out"])
     expect_raft_shelved_by("ann, bo")
   })
 }
@@ -630,7 +616,7 @@ test "withdrawing a part forgets who fed and carried it" {
 test "a move that leaves a part where it was doesn't bring the giant back" {
   with_server(() => {
     sign_up(["ann", "bo"])
-    rig_sloop("ann")
+    rig_sloop()
     _ = play("ann", ["invite bo", "hull crate #", "out", "feed crate", "in", "move crate 26 0"])
     _ = play("bo", ["visit 1", "in"])
     expect await_tug("bo").contains("Not fastened: crate")
@@ -644,9 +630,9 @@ test "a move that leaves a part where it was doesn't bring the giant back" {
 
 test "a shelved ship's film outlasts the next bottle, and a restart" {
   with_server(() => {
-    begin_raft()
-    build_raft(() => {})
-    expect_raft_shelved_by("ann, bo")
+    sign_up(["ann", "cy"])
+    rig_raft()
+    expect_raft_shelved_by("ann")
     film = send("ann", "replay 1") + await_tug("ann")
     expect film.contains("m creaks halfway up") and film.ends_with("pushes the cork home.\n")
 
@@ -669,7 +655,8 @@ fn pipe_in(typed: Str) -> Text {
 
 test "a replay that's piped in is sent whole" {
   with_server(() => {
-    rig_raft(["ann"])
+    sign_up(["ann"])
+    rig_raft()
     expect_raft_shelved_by("ann")
     heard = pipe_in("{anns_login}replay 1\n")
     expect heard.count("~/\n") == 3  // That ends each picture's putty.
@@ -694,9 +681,10 @@ test "whatever lines are piped in, they're answered as if the client had stayed"
   set_time_limit(120s)
   typed = "{anns_login}{each(Errand.all).line}\n{each(Errand.all).line}\n{each("", "she")}"
   with_server(() => {
-    rig_raft(["ann"])
+    sign_up(["ann"])
+    rig_raft()
     expect_raft_shelved_by("ann")
-    rig_another_raft()
+    rig_raft()
     _ = play("ann", ["hold"])
 
     at_once = write_bytes("stayer", typed, 5s)
@@ -750,8 +738,8 @@ test "a malformed begin is free, and an address with no bottles left can still f
     expect send("ann", "begin flask Raft").starts_with("Bottle 100:")
     expect send("ann", "begin flask X") == no_more_bottles
 
-    _ = play("ann", ["hull k ######", "mast m 4", "sail s left 1 2", "feed k", "feed m", "feed s"])
-    _ = play("ann", ["in", "fasten k 12 0", "fasten m 14 1", "fasten s on m", "tie s", "out"])
+    build_raft()
+    _ = play("ann", ["in", "tie s", "out"])
     expect await_tug("ann").ends_with("* The giant shelves \"Raft\", by ann. Type: look 100\n")
   })
 }
@@ -795,38 +783,10 @@ test "of three who ask for an address's last bottle at once, only one gets it" {
 
 // ## Holds
 
-// Signs these players up. Then ann builds a raft that's ready for the shelf, and climbs out.
-fn rig_raft(players: [Str]) {
-  sign_up(players)
-  rig_another_raft()
-}
-
-fn rig_another_raft(rigging: Str = "tie s") {
-  fit_raft()
-  _ = play("ann", [rigging, "out"])
-}
-
-// Leaves ann inside, with a raft that has no thread yet.
-fn fit_raft() {
-  _ = play("ann", ["begin flask Raft", "hull k ######", "mast m 4", "sail s left 1 2", "feed k"])
-  _ = play("ann", ["in", "fasten k 12 0", "out", "feed m", "feed s", "in", "fasten m 14 1"])
-  _ = play("ann", ["fasten s on m"])
-}
-
-fn expect_no_tug(delay: Duration) {
-  wait(delay)
-  expect listen("ann") == ""
-  expect send("ann", "replay") == "! The giant hasn't tugged at that bottle.\n"
-}
-
-fn expect_anns_raft_shelved_at_first_tug() {
-  expect_raft_shelved_by("ann")
-  expect send("ann", "look").contains("raised at tug 1,")
-}
-
 test "holds outlast a restart, and the giant only comes once the last has gone" {
   with_server(() => {
-    rig_raft(["ann", "bo"])
+    sign_up(["ann", "bo"])
+    rig_raft()
     _ = play("ann", ["invite bo"])
     expect play("bo", ["visit 1", "hold"]) == "bo holds the giant back.\nThe giant waits for: bo.\n"
     expect listen("ann") == "* bo holds the giant back.\n"
@@ -849,7 +809,8 @@ test "holds outlast a restart, and the giant only comes once the last has gone" 
 
 test "a hold outlasts being fetched, walking away and a dropped line" {
   with_server(() => {
-    rig_raft(["ann", "bo"])
+    sign_up(["ann", "bo"])
+    rig_raft()
     _ = play("ann", ["invite bo"])
     _ = play("bo", ["visit 1", "in", "hold"])
     expect play("ann", ["fetch bo"]).ends_with("by the ankles.\nThe giant waits for: bo.\n")
@@ -865,7 +826,8 @@ test "a hold outlasts being fetched, walking away and a dropped line" {
 
 test "a release brings the giant back to a ship that hasn't changed, and a hold keeps its film" {
   with_server(() => {
-    rig_raft(["ann"])
+    sign_up(["ann"])
+    rig_raft()
     _ = play("ann", ["hull spare #"])
     expect await_tug("ann").contains("NOT YET")
     expect await_tug("ann") == ""
@@ -882,7 +844,8 @@ test "a release brings the giant back to a ship that hasn't changed, and a hold 
 
 test "any unfinished bottle can be held, even an empty one, but nothing else can" {
   with_server(() => {
-    rig_raft(["ann", "bo"])
+    sign_up(["ann", "bo"])
+    rig_raft()
     expect_raft_shelved_by("ann")
     _ = listen("bo")
     for player in ["ann", "bo"] {
@@ -901,7 +864,8 @@ test "any unfinished bottle can be held, even an empty one, but nothing else can
 
 test "each of the crew has one hold, and only the owner can lift another's" {
   with_server(() => {
-    rig_raft(["ann", "bo", "cy"])
+    sign_up(["ann", "bo", "cy"])
+    rig_raft()
     _ = play("ann", ["hold", "invite bo"])
     for player in ["bo", "cy"] { _ = play(player, ["visit 1"]) }
 
@@ -923,11 +887,10 @@ test "each of the crew has one hold, and only the owner can lift another's" {
 
 test "two who hold as the giant tugs both keep him away, or are both too late" {
   with_server(() => {
-    rig_raft(["ann", "bo"])
+    sign_up(["ann", "bo"])
+    rig_raft()
     _ = play("bo", ["visit 1"])
-    countdown = play("ann", ["invite bo", "in", "out"])
-    seconds = countdown.words().filter_map(word => word.to_int())[0]
-    wait(Duration.from_seconds(seconds) - each(1200ms, 600ms, 0ms))
+    wait_to_race_the_giant(play("ann", ["invite bo", "in", "out"]))
     replies = simulate(only: [], () => tasks.map(["ann", "bo"], who => send(who, "hold")))
 
     _ = await_tug("ann")
@@ -944,7 +907,8 @@ test "two who hold as the giant tugs both keep him away, or are both too late" {
 
 test "a visitor's trial shows the whole raising at once, to them alone, and isn't a tug" {
   with_server(() => {
-    rig_raft(["ann", "bo"])
+    sign_up(["ann", "bo"])
+    rig_raft()
     view = send("ann", "look")
     reply = play("bo", ["visit 1", "try"])
     lines = reply.lines()
@@ -967,7 +931,8 @@ test "a visitor's trial shows the whole raising at once, to them alone, and isn'
 
 test "a trial can stop short, or use other slacks" {
   with_server(() => {
-    rig_raft(["ann"])
+    sign_up(["ann"])
+    rig_raft()
     short = send("ann", "try 4")
     expect short.count("(:||") == 2  // Each row of the sail is still one cell wide.
     expect_ending(send("ann", "try 4"), ["  s: slack 0, taut at 0, not up", "You stop at 4 spans."])
@@ -992,7 +957,7 @@ test "a trial can stop short, or use other slacks" {
 test "trials find the slack that the handbook's cutter needs, and leave it as it was tied" {
   with_server(() => {
     sign_up(["ann"])
-    _ = play("ann", send("ann", "help example").lines()[2..])
+    rig_cutter()
     jib = "  jib: slack 0, taut at 0, up by 10"
     would_shelve = "The giant would shelve this ship."
     expect_ending(send("ann", "try"), [
@@ -1015,7 +980,8 @@ test "trials find the slack that the handbook's cutter needs, and leave it as it
 
 test "a trial lists its threads as look does, and names the holders last" {
   with_server(() => {
-    rig_raft(["ann"])
+    sign_up(["ann"])
+    rig_raft()
     expect play("ann", ["hold"]).ends_with("\nThe giant waits for: ann.\n")
     expect play("ann", ["in", "tie m slack 20"]).ends_with("\nThe giant waits for: ann.\n")
     expect_ending(send("ann", "try"), [
@@ -1030,7 +996,8 @@ test "a trial lists its threads as look does, and names the holders last" {
 
 test "a trial needs a good line, an unfinished bottle and threads, in that order" {
   with_server(() => {
-    rig_raft(["ann", "bo", "cy"])
+    sign_up(["ann", "bo", "cy"])
+    rig_raft()
     _ = play("bo", ["begin flask Tub"])
     for player in ["ann", "bo", "cy"] {
       _ = send(player, "yard")  // This reads their news, with no time passing.
@@ -1057,7 +1024,8 @@ test "a trial needs a good line, an unfinished bottle and threads, in that order
 
 test "a trial doesn't bring the giant back, and needs nothing saved" {
   with_server(() => {
-    rig_raft(["ann"])
+    sign_up(["ann"])
+    rig_raft()
     _ = play("ann", ["in", "tie s slack 36", "out"])
     expect await_tug("ann").contains("NOT YET")
     scenarios.set_disk_fault(:full, optional: true)
@@ -1067,20 +1035,11 @@ test "a trial doesn't bring the giant back, and needs nothing saved" {
   })
 }
 
-// ann holds a ship whose mast n hits a block while s is partway through its last step.
-fn rig_two_master() {
-  sign_up(["ann"])
-  _ = play("ann", ["begin flask Raft", "hold", "hull k ################", "mast m 4"])
-  _ = play("ann", ["sail s left 1 2", "mast n 2", "hull b #", "feed k", "in", "fasten k 12 0"])
-  _ = play("ann", ["out", "feed m", "feed s", "feed n", "in", "fasten m 14 1", "fasten s on m"])
-  _ = play("ann", ["fasten n 22 1", "out", "feed b", "in", "move b 22 3", "tie s"])
-  _ = play("ann", ["tie n slack 2", "out"])
-}
-
 const n_hits_b = "SNAG! n hits b at 22 3, marked XX."
 
 test "a short trial tells a snag that comes during a step that it's too short to finish" {
   with_server(() => {
+    sign_up(["ann"])
     rig_two_master()
     short = send("ann", "try 4")
     expect short.lines().has(n_hits_b) and not short.contains("You stop at")
@@ -1097,6 +1056,7 @@ test "a short trial tells a snag that comes during a step that it's too short to
 
 test "a thread that snags at the very end of a short trial is told as going taut" {
   with_server(() => {
+    sign_up(["ann"])
     rig_two_master()
     _ = play("ann", ["in", "tie n via 27 0 slack 4", "out"])
     lines = send("ann", "try 4").lines().map(line => "{line}")
@@ -1110,6 +1070,7 @@ test "a thread that snags at the very end of a short trial is told as going taut
 
 test "the giant only blames his arm if nothing snags within its reach" {
   with_server(() => {
+    sign_up(["ann"])
     rig_two_master()
     expect send("ann", "try s 37 n 39")
       .lines()
@@ -1137,7 +1098,7 @@ fn threads_seen(look: Str = "look") -> List<Text> {
 test "a slack that's kept leaves the cutter its eye, and the ship goes up as it did in the trial" {
   with_server(() => {
     sign_up(["ann"])
-    _ = play("ann", send("ann", "help example").lines()[2..])
+    rig_cutter()
     tried = play("ann", ["hold", "try spanker 5"])
     kept = "ann keeps a trial's slacks: spanker 5.\nThe giant waits for: ann.\n"
     for _ in 0..2 { expect send("ann", "keep") == kept }
@@ -1151,7 +1112,8 @@ test "a slack that's kept leaves the cutter its eye, and the ship goes up as it 
 
 test "a short trial can be kept from inside, and a refused one doesn't replace it" {
   with_server(() => {
-    rig_raft(["ann"])
+    sign_up(["ann"])
+    rig_raft()
     _ = play("ann", ["hold", "in", "tie m at 2 slack 20", "try 3 s 2 m 7"])
     expect send("ann", each("try s 41", "try s 9 k 1")).starts_with("! ")
     expect send("ann", "keep")
@@ -1165,7 +1127,7 @@ test "a short trial can be kept from inside, and a refused one doesn't replace i
 test "keeping a slack brings the giant back, and earns a place on the plaque" {
   with_server(() => {
     sign_up(["ann", "bo"])
-    rig_another_raft("tie s slack 36")
+    rig_raft("tie s slack 36")
     expect await_tug("ann").count("NOT YET") == 1
     expect await_tug("ann") == ""
 
@@ -1178,21 +1140,12 @@ test "keeping a slack brings the giant back, and earns a place on the plaque" {
   })
 }
 
-// ann holds a raft that has no thread yet, and these players join her there.
-fn gather_at_raft(guests: [Str]) {
-  sign_up(["ann"])
-  fit_raft()
-  _ = play("ann", ["hold", "out"])
-  for guest in guests {
-    sign_up([guest])
-    _ = play("ann", ["invite {guest}"])
-    _ = play(guest, ["visit 1"])
-  }
-}
-
 test "a rigger stays on the plaque unless the slack that's kept is a different one" {
   with_server(() => {
-    gather_at_raft(["bo"])
+    sign_up(["ann", "bo"])
+    begin_raft(["bo"])
+    build_raft()
+    _ = play("ann", ["hold"])
     _ = play("bo", ["in", "tie s", "out"])
     (slack, builders) = each((0, "ann, bo"), (1, "ann"))
     expect play("ann", ["try s {slack}", "keep"])
@@ -1204,7 +1157,10 @@ test "a rigger stays on the plaque unless the slack that's kept is a different o
 
 test "a keep tells of every thread that it names, but only takes over those that it changes" {
   with_server(() => {
-    gather_at_raft(["bo", "cy", "di"])
+    sign_up(["ann", "bo", "cy", "di"])
+    begin_raft(["bo", "cy", "di"])
+    build_raft()
+    _ = play("ann", ["hold"])
     _ = play("bo", ["in", "tie s", "out"])
     _ = play("cy", ["in", "tie m slack 20", "out"])
     kept = "di keeps a trial's slacks: s 0, m 21.\n"
@@ -1217,7 +1173,8 @@ test "a keep tells of every thread that it names, but only takes over those that
 
 test "there's nothing to keep before a trial, after a plain one or on a new connection" {
   with_server(() => {
-    rig_raft(["ann"])
+    sign_up(["ann"])
+    rig_raft()
     _ = play("ann", ["hold"])
     expect send("ann", "keep") == nothing_to_keep
     _ = play("ann", ["try s 3", "try"])
@@ -1237,7 +1194,7 @@ test "a trial can only be kept at its own bottle" {
   with_server(() => {
     sign_up(["ann"])
     for _ in 0..2 {
-      rig_another_raft()
+      rig_raft()
       _ = play("ann", ["hold"])
     }
 
@@ -1251,7 +1208,8 @@ test "a trial can only be kept at its own bottle" {
 
 test "nothing is kept while a thread is missing, and what's kept outlasts a restart" {
   with_server(() => {
-    rig_raft(["ann"])
+    sign_up(["ann"])
+    rig_raft()
     _ = play("ann", ["hold", "in", "tie m", "try s 2 m 7", "untie m"])
     expect send("ann", "keep") == "! There's no thread on m.\n"
     expect threads_seen() == ["s: tied slack 0"]
@@ -1264,7 +1222,8 @@ test "nothing is kept while a thread is missing, and what's kept outlasts a rest
 
 test "only the crew can keep a trial, though anyone can make one" {
   with_server(() => {
-    rig_raft(["ann", "bo"])
+    sign_up(["ann", "bo"])
+    rig_raft()
     _ = play("ann", ["hold"])
     _ = play("bo", ["visit 1"])
     expect send("bo", "keep") == nothing_to_keep
@@ -1287,7 +1246,7 @@ test "only the crew can keep a trial, though anyone can make one" {
 test "keeping the slack that a thread has doesn't bring the giant back, though another's tie does" {
   with_server(() => {
     sign_up(["ann", "bo"])
-    rig_another_raft("tie s slack 36")
+    rig_raft("tie s slack 36")
     expect await_tug("ann").contains("NOT YET")
     expect play("ann", ["invite bo", "try s 36", "keep"]) == "ann keeps a trial's slacks: s 36.\n"
     expect await_tug("ann") == ""
@@ -1302,7 +1261,8 @@ test "keeping the slack that a thread has doesn't bring the giant back, though a
 
 test "each of a player's connections keeps its own trial, wherever the other has taken them" {
   with_server(() => {
-    rig_raft(["ann"])
+    sign_up(["ann"])
+    rig_raft()
     _ = play("ann", ["hold", "try s 3"])
     log_in("again", "ann")
     expect send("again", "keep") == nothing_to_keep
@@ -1319,19 +1279,21 @@ test "each of a player's connections keeps its own trial, wherever the other has
 
 test "a trial can't be kept once its ship is shelved or abandoned" {
   with_server(() => {
-    rig_raft(["ann"])
+    sign_up(["ann"])
+    rig_raft()
     _ = play("ann", ["try s 3"])
     if each(false, true) { expect_raft_shelved_by("ann") } else { _ = play("ann", ["abandon 1"]) }
     expect send("ann", "keep").starts_with("! You aren't at an unfinished bottle.")
 
-    rig_another_raft()
+    rig_raft()
     expect send("ann", "keep") == nothing_to_keep
   })
 }
 
 test "when two keep their trials as a third unties a thread, each is kept whole or not at all" {
   with_server(() => {
-    rig_raft(["ann", "bo", "cy"])
+    sign_up(["ann", "bo", "cy"])
+    rig_raft()
     _ = play("ann", ["hold", "invite bo", "invite cy", "in", "tie m", "try s 1 m 1"])
     _ = play("bo", ["visit 1", "try m 2 s 2"])
     _ = play("cy", ["visit 1", "in"])
