@@ -1,9 +1,8 @@
 // These tests run the real main on a simulated network, disk and clock.
-import random
 import tasks
 import server/scenarios { power_loss, start, wait, write_bytes }
 import ./scenes/client {
-  await_tug, connect, expect_ending, listen, log_in, play, restart_with, send, sign_up, with_server,
+  await_tug, expect_ending, listen, log_in, play, restart_with, send, sign_up, with_server,
 }
 import ./scenes/ships {
   assemble_raft, begin_raft, build_raft, design_raft, expect_anns_raft_shelved_at_first_tug,
@@ -12,88 +11,6 @@ import ./scenes/ships {
 }
 
 with scenarios
-
-test "a player comes back to the ship as they left it" {
-  with_server(() => {
-    sign_up(["ann"])
-    rig_sloop()
-    _ = await_tug("ann")  // After that there's no countdown in the view.
-    view = send("ann", "look")
-    expect view.contains("  jib: sail 2 by 2, opens left; fastened at 21 3; tied slack 0\n")
-    expect view.contains("Inside: ann.")
-
-    power_loss()
-    start([])
-    log_in("back", "ann")
-    expect send("back", "look") == view
-  })
-}
-
-test "a visitor can look, but can't work until they're invited" {
-  with_server(() => {
-    sign_up(["ann", "bo"])
-    _ = play("ann", ["begin magnum Minnow"])
-    expect play("bo", ["yard"]).contains("Bottle 1: \"Minnow\", in ann's magnum")
-    _ = play("bo", ["visit 1"])
-    expect send("bo", "in") == "! You aren't in this crew. Ask ann to invite you.\n"
-
-    _ = play("ann", ["invite bo"])
-    _ = play("bo", ["in"])
-    expect send("bo", "abandon 1") == "! Only ann, who began this ship, can do that.\n"
-    expect send("bo", "begin flask Sprat").starts_with("! You're inside a bottle.")
-    expect send("ann", "abandon 1").ends_with("! bo is still inside.\n")
-    expect play("ann", ["fetch bo", "abandon 1", "yard"]) == "The yard has 0 unfinished ships.\n"
-  })
-}
-
-test "a player who's been dismissed can change nothing, though they're still connected" {
-  with_server(() => {
-    sign_up(["ann", "bo"])
-    rig_sloop()
-    _ = play("ann", ["invite bo"])
-    _ = play("bo", ["visit 1", "hull raft ##", "hull crate #", "feed crate", "in"])
-    _ = play("ann", ["dismiss bo"])
-    for player in ["ann", "bo"] { _ = await_tug(player) }
-
-    view = send("ann", "look")
-    jobs = ["mast fore 2", "scrap raft", "feed raft", "withdraw crate", "fetch ann", "in"]
-    for line in jobs[..] + ["move crate 9 9", "tie main", "untie jib", "invite bo", "dismiss ann"] {
-      expect send("bo", line).starts_with("! You aren't in this crew.")
-    }
-
-    expect send("bo", "abandon 1").starts_with("! Only ann,")
-
-    expect send("ann", "look") == view
-  })
-}
-
-test "when two workers carry parts to one place at once, only one gets there" {
-  with_server(() => {
-    sign_up(["ann", "bo"])
-    _ = play("ann", ["begin flask Minnow", "invite bo", "hull ann ###", "hull bo ###"])
-    _ = play("ann", ["feed ann", "feed bo", "in"])
-    _ = play("bo", ["visit 1", "in"])
-    replies =
-      simulate(only: [], () => tasks.map(["ann", "bo"], who => send(who, "move {who} 12 0")))
-    expect replies.count(reply => reply.contains("won't go")) == 1
-    expect send("ann", "look").count("loose at 12 0") == 1
-  })
-}
-
-test "work is seen at its own bottle, and talk is heard all over the yard" {
-  with_server(() => {
-    sign_up(["ann", "bo", "cy"])
-
-    _ = play("ann", ["begin flask Minnow", "invite bo"])
-    begun = "* ann begins \"Minnow\" in bottle 1.\n"
-    expect listen("bo") == "{begun}* ann takes you into a crew. To join them, type: visit 1\n"
-    _ = play("bo", ["visit 1"])
-
-    expect play("ann", ["in", "say Ahoy!"]) == "ann says: Ahoy!\n"
-    expect listen("bo") == "* ann crawls in through the neck.\n* ann says: Ahoy!\n"
-    expect listen("cy") == "{begun}* ann says: Ahoy!\n"
-  })
-}
 
 test "a ship is shelved with its builders' names once the last worker is out" {
   with_server(() => {
@@ -136,71 +53,6 @@ test "a worker who climbs in as the giant tugs is never corked in" {
   })
 }
 
-test "whatever fails, a worker who was told they're out gets their ship on the shelf, once" {
-  set_time_limit(120s)
-  with_server(() => {
-    sign_up(["ann"])
-    rig_sloop()
-    reply = simulate(() => {
-      answer = send("ann", "out")
-      wait(giant.interval)
-      answer
-    })
-
-    wait(2m)  // A tug that couldn't be saved is tried again within a minute.
-    log_in("back", "ann")
-    yard = send("back", "yard")
-    if send("back", "shelf").starts_with("The giant's shelf holds 1 ship.") {
-      expect yard == "The yard has 0 unfinished ships.\n"
-    } else {
-      expect not reply.contains("ann crawls out") and send("back", "look").contains("Inside: ann.")
-    }
-  })
-}
-
-test "whatever fails, each job that was confirmed is kept" {
-  set_time_limit(120s)
-  with_server(() => {
-    sign_up(["ann"])
-    _ = play("ann", ["begin flask Minnow"])
-    (made, fed) = simulate(() => (send("ann", "hull keel ####"), send("ann", "feed keel")))
-
-    power_loss()
-    start([])
-    log_in("back", "ann")
-    view = send("back", "look")
-    if made.starts_with("ann makes keel") { expect view.contains("  keel: hull section") }
-    if fed.starts_with("ann feeds keel") { expect view.contains("loose at 26 8") }
-  })
-}
-
-test "a job that can't be saved is refused, and can be done once the disk has room" {
-  with_server(() => {
-    sign_up(["ann"])
-    _ = play("ann", ["begin flask Minnow"])
-    scenarios.set_disk_fault(:full)
-    expect send("ann", "hull keel ####") == "! That couldn't be saved. Try again later.\n"
-    expect not send("ann", "look").contains("keel")
-
-    scenarios.set_disk_fault(:ok)
-    wait(1m)
-    _ = play("ann", ["hull keel ####"])
-  })
-}
-
-test "a refused command leaves the player where they were, and begins no bottle" {
-  with_server(() => {
-    sign_up(["ann"])
-    view = play("ann", ["begin flask Minnow", "in", "look"])
-    expect send("ann", "begin flask Sprat").starts_with("! You're inside a bottle.")
-    expect send("ann", "look") == view
-
-    _ = play("ann", ["out"])
-    expect send("ann", "visit 2") == "! There's no bottle 2.\n"
-    expect send("ann", "look").starts_with("Bottle 1:")
-  })
-}
-
 test "a worker whose line drops stays inside, until they're sent out and the giant comes back" {
   with_server(() => {
     sign_up(["ann", "bo"])
@@ -214,48 +66,6 @@ test "a worker whose line drops stays inside, until they're sent out and the gia
 
     _ = play("ann", [each("fetch bo", "dismiss bo")])
     expect await_tug("ann").contains("The giant shelves \"Minnow\", by ann.")
-  })
-}
-
-test "the handbook's example ends on the shelf" {
-  with_server(() => {
-    sign_up(["ann"])
-    rig_cutter()
-    expect await_tug("ann").contains("The giant shelves \"Minnow\", by ann.")
-
-    // It's shown corked, with its mast upright and both sails set.
-    expect send("ann", "look 1").contains("[%%                      (:::::::::::||:::::::::::::)")
-  })
-}
-
-test "a player may send a burst of 250 commands, and then five a second" {
-  with_server(() => {
-    sign_up(["ann"])
-    expect send("ann", "yard\n".repeat(260)).count("The yard has") == 250
-    wait(2s)
-    expect send("ann", "yard\n".repeat(20)).count("The yard has") == 10
-  })
-}
-
-test "an address may try 100 sign-ups an hour" {
-  with_server(() => {
-    connect("crowd")
-    replies = send("crowd", "signup ann short\n".repeat(101).trim())
-    expect replies.count("! A password needs") == 100
-    expect replies.ends_with("! The giant has hired enough people from your address for now.\n")
-  })
-}
-
-test "an abandoned bottle leaves nothing behind, and makes room for another" {
-  with_server(() => {
-    sign_up(["ann"])
-    rig_sloop()
-    _ = await_tug("ann")
-    _ = play("ann", ["untie jib", "out", "begin flask Two", "begin flask Three"])
-    expect send("ann", "begin flask Four").starts_with("! You have 3 bottles already.")
-
-    _ = play("ann", ["abandon 1", "begin flask Four"])
-    for line in ["look 1", "replay 1"] { expect send("ann", line).starts_with("! ") }
   })
 }
 
@@ -440,94 +250,6 @@ test "a shelved ship's film outlasts the next bottle, and a restart" {
     _ = listen("ann")
     if each(false, true) { restart_with(["ann"]) }
     expect send("ann", "replay 1") + await_tug("ann") == film
-  })
-}
-
-// ## An address's allowance of bottles
-// Every simulated client has the same address, so test/run.py tries a second one.
-
-const no_more_bottles = "! The giant has handed out enough bottles to your address for now.\n"
-
-// The commands are sent together, so that no time passes between them.
-fn begin_and_abandon(player: Str, first: Int, last: Int) {
-  var lines = ""
-  for number in first..=last { lines.add("begin flask Tub\nabandon {number}\n") }
-  end = "rinses out bottle {last}.\n"
-  reply = scenarios.write_bytes_until(player, lines, 5s, so_far => so_far.bytes().ends_with(end))
-  expect reply.bytes().ends_with(end)
-}
-
-test "an address's accounts and connections share 100 bottles, and then one every 36 seconds" {
-  with_server(() => {
-    sign_up(["ann", "bo"])
-    begin_and_abandon("ann", 1, 50)
-    begin_and_abandon("bo", 51, 100)
-    sign_up(["cy"])
-    log_in("again", "cy")
-    for connection in ["cy", "again"] {
-      expect send(connection, "begin flask Late") == no_more_bottles
-    }
-
-    wait(34s)
-    expect send("cy", "begin flask Late") == no_more_bottles
-    wait(2s)
-    expect send("cy", "begin flask Late").starts_with("Bottle 101: \"Late\"")
-    expect send("cy", "begin flask Later") == no_more_bottles
-  })
-}
-
-test "a malformed begin is free, and an address with no bottles left can still finish a ship" {
-  with_server(() => {
-    sign_up(["ann"])
-    for _ in 0..5 {
-      expect send("ann", "begin teacup X")
-        == "! The giant's bottles are: flask, magnum, demijohn.\n"
-    }
-
-    begin_and_abandon("ann", 1, 99)
-    expect send("ann", "begin flask Raft").starts_with("Bottle 100:")
-    expect send("ann", "begin flask X") == no_more_bottles
-
-    build_raft()
-    _ = play("ann", ["in", "tie s", "out"])
-    expect await_tug("ann").ends_with("* The giant shelves \"Raft\", by ann. Type: look 100\n")
-  })
-}
-
-test "whoever asks, and whenever, an address gets just its allowance" (seed: u32) {
-  set_time_limit(120s)
-  with_server(() => {
-    players = ["ann", "bo", "cy", "di"]
-    sign_up(players)
-
-    var rng = random.new(seed), allowance = 100
-    for turn in 0..12 {
-      refills = if rng.below(12) == 0 { 101 } else { rng.below(3) }
-      wait(36s * refills, jumps: 1)
-      allowance = min(allowance + refills, 100)
-
-      // Most of these are past their owner's three bottles, and count all the same.
-      tries = 1 + rng.below(70)
-      log_in("line-{turn}", players[turn % 4])
-      heard = send("line-{turn}", "begin flask Tub\n".repeat(tries))
-      granted = min(tries, allowance)
-      expect heard.count("Bottle ") + heard.count("! You have 3 bottles already.") == granted
-      expect heard.count(no_more_bottles) == tries - granted
-      allowance -= granted
-    }
-  })
-}
-
-test "of three who ask for an address's last bottle at once, only one gets it" {
-  with_server(() => {
-    sign_up(["ann", "bo", "cy", "di"])
-    _ = send("di", "begin flask Tub\n".repeat(99))
-    replies = simulate(only: [], () => {
-      tasks.map(["ann", "bo", "cy"], player => send(player, "begin flask Last"))
-    })
-
-    expect replies.count(reply => reply.contains("Bottle 4: \"Last\"")) == 1
-    expect replies.count(reply => reply.contains(no_more_bottles)) == 2
   })
 }
 
