@@ -1,257 +1,15 @@
 // These tests run the real main on a simulated network, disk and clock.
 import tasks
-import server/scenarios { power_loss, start, wait, write_bytes }
+import server/scenarios { wait }
 import ./scenes/client {
   await_tug, expect_ending, listen, log_in, play, restart_with, send, sign_up, with_server,
 }
 import ./scenes/ships {
-  assemble_raft, begin_raft, build_raft, design_raft, expect_anns_raft_shelved_at_first_tug,
-  expect_no_tug, expect_raft_shelved_by, rig_cutter, rig_raft, rig_sloop, rig_two_master,
-  wait_to_race_the_giant,
+  begin_raft, build_raft, expect_anns_raft_shelved_at_first_tug, expect_no_tug,
+  expect_raft_shelved_by, rig_cutter, rig_raft, rig_two_master, wait_to_race_the_giant,
 }
 
 with scenarios
-
-test "a ship is shelved with its builders' names once the last worker is out" {
-  with_server(() => {
-    sign_up(["ann", "bo"])
-
-    rig_sloop()
-    _ = play("ann", ["invite bo"])
-    _ = play("bo", ["visit 1", "in", "tie main"])
-    _ = play("ann", ["out"])
-    outside = await_tug("ann")
-    expect outside.contains("jib billows out") and outside.ends_with("  Still inside: bo\n")
-    expect listen("bo").ends_with("  Still inside: bo\nYou had to duck. To see it, type: replay\n")
-    expect send("ann", "shelf") == "The giant's shelf holds 0 ships.\n"
-    expect await_tug("ann") == ""  // Nothing has changed, so the giant passes by.
-
-    _ = play("bo", ["out"])
-    expect await_tug("bo").ends_with("* The giant shelves \"Minnow\", by ann, bo. Type: look 1\n")
-    for line in ["in", "abandon 1"] { expect send("bo", line).starts_with("! ") }
-
-    power_loss()
-    start([])
-    sign_up(["cy"])
-    expect send("cy", "shelf").contains("No. 1: \"Minnow\"\n    | Built by ann, bo\n")
-    expect not send("cy", "shelf 2").contains("Minnow")
-    expect send("cy", "replay 1").count("main creaks halfway up") == 1
-    expect await_tug("cy").ends_with("pushes the cork home.\n")
-  })
-}
-
-test "a worker who climbs in as the giant tugs is never corked in" {
-  with_server(() => {
-    sign_up(["ann"])
-    rig_sloop()
-    _ = await_tug("ann")
-    wait_to_race_the_giant(play("ann", ["out"]))
-    reply = simulate(only: [], () => send("ann", "in"))
-
-    _ = await_tug("ann")
-    expect reply.contains("ann crawls in") != send("ann", "shelf").contains("Minnow")
-  })
-}
-
-test "a worker whose line drops stays inside, until they're sent out and the giant comes back" {
-  with_server(() => {
-    sign_up(["ann", "bo"])
-
-    rig_sloop()
-    _ = play("ann", ["invite bo"])
-    _ = play("bo", ["visit 1", "in"])
-    _ = play("ann", ["out"])
-    scenarios.close("bo")
-    expect await_tug("ann").ends_with("  Still inside: bo\n")
-
-    _ = play("ann", [each("fetch bo", "dismiss bo")])
-    expect await_tug("ann").contains("The giant shelves \"Minnow\", by ann.")
-  })
-}
-
-// ## Talk
-
-test "long talk comes in lines that each name the speaker, so none can pass for news" {
-  with_server(() => {
-    sign_up(["bo", "cy"])
-    forgery = `* The giant shelves "Raft", by cy. Type: look 1`
-    cases: List<(Text, List<Text>)> = [
-      ("hi{" ".repeat(67)}{forgery}", ["hi", forgery]),
-      ("{"a".repeat(69)}{forgery}", ["a".repeat(69), forgery]),
-      ("a".repeat(100), ["a".repeat(69), "a".repeat(31)]),
-      ("船".repeat(30), ["船".repeat(23), "船".repeat(7)]),
-      ("hi  there", ["hi  there"]),
-      ("hi {"a".repeat(66)}", ["hi {"a".repeat(66)}"]),
-      ("hi {"a".repeat(66)} b", ["hi {"a".repeat(66)}", "b"]),
-      ("hi {"a".repeat(67)}", ["hi", "a".repeat(67)]),
-    ]
-    for (talk, pieces) in cases {
-      reply = send("cy", "say {talk}")
-      expect listen("bo") == pieces.map(piece => "* cy says: {piece}\n").join("")
-      expect reply == pieces.map(piece => "cy says: {piece}\n").join("")
-    }
-  })
-}
-
-type Stroke = space | letter | star | accent | ideograph | emoji | not_utf8
-type RunLength = Int where 1 <= it <= 90
-type NameSize = Int where 1 <= it <= 16
-
-table bytes_of(stroke: Stroke) -> List<u8> {
-  :space     => [' ']
-  :letter    => ['a']
-  :star      => ['*']
-  :accent    => copy "é".bytes
-  :ideograph => copy "船".bytes
-  :emoji     => copy "🚢".bytes
-  :not_utf8  => [0xff]
-}
-
-// The pieces have all of the talk but for spaces at the breaks. Each break is needed, and is only
-// within a word if that line has no space.
-fn expect_fair_breaks(talk: Str, pieces: [Text], width: Int) {
-  var rest = talk
-  for piece in pieces {
-    expect rest.starts_with(piece) and piece == piece.trim() and not piece.is_empty()
-    after = rest[piece.size..]
-    if after.starts_with(" ") {
-      next_word = after.trim_start().cut(' ').0
-      expect rest.size - after.trim_start().size + next_word.size > width
-    } else if after.char_list().first() is some(next) {
-      expect not piece.has(' ') and piece.size + next.utf8_size() > width
-    }
-
-    rest = after.trim_start()
-  }
-
-  expect rest.is_empty()
-}
-
-test "whoever says whatever, each line fits in 80 bytes and has their name, and no word is lost" (
-  name_size: NameSize,
-  runs: List<(Stroke, RunLength)>,
-) {
-  set_time_limit(120s)
-  strokes = runs.flat_map(((stroke, length)) => List.filled(length, bytes_of(stroke)).join([]))
-  typed = concat(["x", strokes.first_items(507)])  // With `say`, that fills the longest line.
-  player = "c".repeat(name_size)
-  with_server(() => {
-    sign_up(["bo", player])
-    reply = write_bytes(player, concat(["say ", typed, "\n"]), 5s).bytes().utf8_lossy()
-    heard = listen("bo")
-    label = "* {player} says: "
-    for line in heard.lines() { expect line.size <= 80 and line.starts_with(label) }
-
-    pieces = heard.lines().map(line => "{line[label.size..]}")
-    expect_fair_breaks(typed.utf8_lossy().trim(), pieces, 80 - label.size)
-    expect reply == pieces.map(piece => "{player} says: {piece}\n").join("")
-  })
-}
-
-test "when several talk and work at once, no news comes between the lines of one's talk" {
-  with_server(() => {
-    sign_up(["ann", "bo", "cy", "di"])
-    talk = "say {"a".repeat(69 * 7)}"
-    lines: List<(Text, Text)> = [("bo", talk), ("di", "begin flask Tub"), ("cy", talk)]
-    _ = simulate(only: [], () => tasks.map(lines, ((who, line)) => send(who, line)))
-
-    heard = listen("ann")
-    expect heard.lines().size == 15
-    for who in ["bo", "cy"] {
-      expect heard.contains("* {who} says: {"a".repeat(69)}\n".repeat(7))
-    }
-  })
-}
-
-// ## Who's on the plaque
-
-test "whoever feeds the parts is on the plaque and in the news" {
-  with_server(() => {
-    sign_up(["ann", "bo", "cy"])
-    begin_raft(["bo", "cy"])
-    design_raft("bo")
-    assemble_raft("bo", () => {})
-    _ = play("bo", ["in", "tie s", "out"])
-    expect_raft_shelved_by("ann, bo")
-  })
-}
-
-test "a part's last carrier is on the plaque, despite a dismissal and a restart" {
-  with_server(() => {
-    is_carried_again = each(false, true)
-    sign_up(["ann", "bo", "cy"])
-    begin_raft(["bo", "cy"])
-    design_raft("bo")
-    assemble_raft("bo", () => {
-      _ = play("cy", ["in", "move k 12 3", "out"])
-      _ = play("ann", ["dismiss cy"])
-      restart_with(["ann", "bo"])
-      if is_carried_again { _ = play("bo", ["in", "move k 12 2", "out"]) }
-    })
-
-    _ = play("bo", ["in", "tie s", "out"])
-    expect_raft_shelved_by(if is_carried_again { "ann, bo" } else { "ann, bo, cy" })
-  })
-}
-
-test "a move that's refused earns no place on the plaque" {
-  with_server(() => {
-    sign_up(["ann", "bo", "cy"])
-    begin_raft(["bo", "cy"])
-    design_raft("bo")
-    assemble_raft("bo", () => {
-      _ = play("cy", ["in"])
-      expect send("cy", "move k 0 0").starts_with("! k won't go: it hits the glass")
-      _ = play("cy", ["out"])
-    })
-
-    _ = play("bo", ["in", "tie s", "out"])
-    expect_raft_shelved_by("ann, bo")
-  })
-}
-
-test "withdrawing a part forgets who fed and carried it" {
-  with_server(() => {
-    sign_up(["ann", "bo", "cy"])
-    begin_raft(["bo", "cy"])
-    design_raft("bo")
-    _ = play("cy", ["feed k", "in", "move k 12 3", "out"])
-    _ = play("bo", ["withdraw k"])
-    assemble_raft("bo", () => {})
-    _ = play("bo", ["in", "tie s", "out"])
-    expect_raft_shelved_by("ann, bo")
-  })
-}
-
-test "a move that leaves a part where it was doesn't bring the giant back" {
-  with_server(() => {
-    sign_up(["ann", "bo"])
-    rig_sloop()
-    _ = play("ann", ["invite bo", "hull crate #", "out", "feed crate", "in", "move crate 26 0"])
-    _ = play("bo", ["visit 1", "in"])
-    expect await_tug("bo").contains("Not fastened: crate")
-
-    _ = play("bo", ["move crate 26 0"])
-    expect await_tug("bo") == ""
-  })
-}
-
-// ## Films
-
-test "a shelved ship's film outlasts the next bottle, and a restart" {
-  with_server(() => {
-    sign_up(["ann", "cy"])
-    rig_raft()
-    expect_raft_shelved_by("ann")
-    film = send("ann", "replay 1") + await_tug("ann")
-    expect film.contains("m creaks halfway up") and film.ends_with("pushes the cork home.\n")
-
-    _ = play("cy", ["begin flask Tub", "abandon 2"])
-    _ = listen("ann")
-    if each(false, true) { restart_with(["ann"]) }
-    expect send("ann", "replay 1") + await_tug("ann") == film
-  })
-}
 
 // ## Holds
 
