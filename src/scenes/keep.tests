@@ -1,12 +1,10 @@
-// These tests run the real main on a simulated network, disk and clock.
+// Tying a trial's slacks with `keep`.
 import tasks
 import server/scenarios
-import ./scenes/client { await_tug, listen, log_in, play, restart_with, send, sign_up, with_server }
-import ./scenes/ships { begin_raft, build_raft, expect_raft_shelved_by, rig_cutter, rig_raft }
+import ./client { await_tug, listen, log_in, play, restart_with, send, sign_up, with_server }
+import ./ships { begin_raft, build_raft, expect_raft_shelved_by, rig_cutter, rig_raft }
 
 with scenarios
-
-// ## Keeping a trial's slacks
 
 const nothing_to_keep = "! There's nothing to keep. Try some slacks first.\n"
 
@@ -17,6 +15,8 @@ fn threads_seen(look: Str = "look") -> List<Text> {
     "{line.trim().cut(':').0}: tied{rigging}"
   })
 }
+
+// ## What is kept
 
 test "a slack that's kept leaves the cutter its eye, and the ship goes up as it did in the trial" {
   with_server(() => {
@@ -46,6 +46,46 @@ test "a short trial can be kept from inside, and a refused one doesn't replace i
     expect play("ann", ["try m 1 s 0", "keep"]).starts_with("ann keeps a trial's slacks: m 1, s 0.")
   })
 }
+
+test "nothing is kept while a thread is missing, and what's kept outlasts a restart" {
+  with_server(() => {
+    sign_up(["ann"])
+    rig_raft()
+    _ = play("ann", ["hold", "in", "tie m", "try s 2 m 7", "untie m"])
+    expect send("ann", "keep") == "! There's no thread on m.\n"
+    expect threads_seen() == ["s: tied slack 0"]
+
+    _ = play("ann", ["tie m at 3", "keep"])
+    restart_with(["ann"])
+    expect threads_seen() == ["m: tied at 3 slack 7", "s: tied slack 2"]
+  })
+}
+
+test "when two keep their trials as a third unties a thread, each is kept whole or not at all" {
+  with_server(() => {
+    sign_up(["ann", "bo", "cy"])
+    rig_raft()
+    _ = play("ann", ["hold", "invite bo", "invite cy", "in", "tie m", "try s 1 m 1"])
+    _ = play("bo", ["visit 1", "try m 2 s 2"])
+    _ = play("cy", ["visit 1", "in"])
+    is_untied = each(false, true)
+    lines = [("ann", "keep"), ("cy", if is_untied { "untie m" } else { "out" }), ("bo", "keep")]
+    replies = simulate(only: [], () => tasks.map(lines, ((who, line)) => send(who, line)))
+
+    kept = [("ann", 0, 1), ("bo", 2, 2)].filter_map(((who, i, slack)) => {
+      is_kept = replies[i].lines().any(line => line.starts_with("{who} keeps"))
+      expect is_kept or (is_untied and replies[i].contains("! There's no thread on m.\n"))
+      if is_kept { slack } else { none }
+    })
+
+    parts: List<Text> = if is_untied { ["s"] } else { ["m", "s"] }
+    slacks: List<Int> = if kept.is_empty() { [0] } else { kept }
+    seen = threads_seen()
+    expect slacks.any(slack => seen == parts.map(part => "{part}: tied slack {slack}"))
+  })
+}
+
+// ## Credit, and the giant's return
 
 test "keeping a slack brings the giant back, and earns a place on the plaque" {
   with_server(() => {
@@ -94,6 +134,24 @@ test "a keep tells of every thread that it names, but only takes over those that
   })
 }
 
+test "keeping the slack that a thread has doesn't bring the giant back, though another's tie does" {
+  with_server(() => {
+    sign_up(["ann", "bo"])
+    rig_raft("tie s slack 36")
+    expect await_tug("ann").contains("NOT YET")
+    expect play("ann", ["invite bo", "try s 36", "keep"]) == "ann keeps a trial's slacks: s 36.\n"
+    expect await_tug("ann") == ""
+
+    expect play("bo", ["visit 1", "try s 36", "keep"]) == "bo keeps a trial's slacks: s 36.\n"
+    expect await_tug("ann") == "* bo keeps a trial's slacks: s 36.\n"
+
+    _ = play("bo", ["in", "tie s slack 36"])
+    expect await_tug("ann").contains("NOT YET")
+  })
+}
+
+// ## Who can keep which trial
+
 test "there's nothing to keep before a trial, after a plain one or on a new connection" {
   with_server(() => {
     sign_up(["ann"])
@@ -129,20 +187,6 @@ test "a trial can only be kept at its own bottle" {
   })
 }
 
-test "nothing is kept while a thread is missing, and what's kept outlasts a restart" {
-  with_server(() => {
-    sign_up(["ann"])
-    rig_raft()
-    _ = play("ann", ["hold", "in", "tie m", "try s 2 m 7", "untie m"])
-    expect send("ann", "keep") == "! There's no thread on m.\n"
-    expect threads_seen() == ["s: tied slack 0"]
-
-    _ = play("ann", ["tie m at 3", "keep"])
-    restart_with(["ann"])
-    expect threads_seen() == ["m: tied at 3 slack 7", "s: tied slack 2"]
-  })
-}
-
 test "only the crew can keep a trial, though anyone can make one" {
   with_server(() => {
     sign_up(["ann", "bo"])
@@ -163,22 +207,6 @@ test "only the crew can keep a trial, though anyone can make one" {
     _ = play("ann", ["tie s", "invite bo"])
     _ = play("bo", ["keep"])
     expect threads_seen() == ["s: tied slack 3"]
-  })
-}
-
-test "keeping the slack that a thread has doesn't bring the giant back, though another's tie does" {
-  with_server(() => {
-    sign_up(["ann", "bo"])
-    rig_raft("tie s slack 36")
-    expect await_tug("ann").contains("NOT YET")
-    expect play("ann", ["invite bo", "try s 36", "keep"]) == "ann keeps a trial's slacks: s 36.\n"
-    expect await_tug("ann") == ""
-
-    expect play("bo", ["visit 1", "try s 36", "keep"]) == "bo keeps a trial's slacks: s 36.\n"
-    expect await_tug("ann") == "* bo keeps a trial's slacks: s 36.\n"
-
-    _ = play("bo", ["in", "tie s slack 36"])
-    expect await_tug("ann").contains("NOT YET")
   })
 }
 
@@ -210,29 +238,5 @@ test "a trial can't be kept once its ship is shelved or abandoned" {
 
     rig_raft()
     expect send("ann", "keep") == nothing_to_keep
-  })
-}
-
-test "when two keep their trials as a third unties a thread, each is kept whole or not at all" {
-  with_server(() => {
-    sign_up(["ann", "bo", "cy"])
-    rig_raft()
-    _ = play("ann", ["hold", "invite bo", "invite cy", "in", "tie m", "try s 1 m 1"])
-    _ = play("bo", ["visit 1", "try m 2 s 2"])
-    _ = play("cy", ["visit 1", "in"])
-    is_untied = each(false, true)
-    lines = [("ann", "keep"), ("cy", if is_untied { "untie m" } else { "out" }), ("bo", "keep")]
-    replies = simulate(only: [], () => tasks.map(lines, ((who, line)) => send(who, line)))
-
-    kept = [("ann", 0, 1), ("bo", 2, 2)].filter_map(((who, i, slack)) => {
-      is_kept = replies[i].lines().any(line => line.starts_with("{who} keeps"))
-      expect is_kept or (is_untied and replies[i].contains("! There's no thread on m.\n"))
-      if is_kept { slack } else { none }
-    })
-
-    parts: List<Text> = if is_untied { ["s"] } else { ["m", "s"] }
-    slacks: List<Int> = if kept.is_empty() { [0] } else { kept }
-    seen = threads_seen()
-    expect slacks.any(slack => seen == parts.map(part => "{part}: tied slack {slack}"))
   })
 }
