@@ -2,15 +2,15 @@
 import tasks
 import server/scenarios
 import ./client { await_tug, listen, log_in, play, restart_with, send, sign_up, with_server }
-import ./ships { begin_raft, build_raft, expect_raft_shelved_by, rig_cutter, rig_raft }
+import ./ships { build_held_raft, expect_raft_shelved_by, rig_cutter, rig_raft }
 
 with scenarios
 
 const nothing_to_keep = "! There's nothing to keep. Try some slacks first.\n"
 
-// What ann sees of each thread, as in "s: tied slack 2".
-fn threads_seen(look: Str = "look") -> List<Text> {
-  send("ann", look).lines().filter_map(line => {
+// What a player sees of each thread, as in "s: tied slack 2".
+fn threads_seen_by(player: Str, look: Str = "look") -> List<Text> {
+  send(player, look).lines().filter_map(line => {
     rigging = try line.cut_text("; tied").1
     "{line.trim().cut(':').0}: tied{rigging}"
   })
@@ -26,7 +26,7 @@ test "a slack that's kept leaves the cutter its eye, and the ship goes up as it 
     kept = "ann keeps a trial's slacks: spanker 5.\nThe giant waits for: ann.\n"
     for _ in 0..2 { expect send("ann", "keep") == kept }
 
-    expect threads_seen() == ["jib: tied slack 0", "spanker: tied via 26 1 slack 5"]
+    expect threads_seen_by("ann") == ["jib: tied slack 0", "spanker: tied via 26 1 slack 5"]
     expect send("ann", "look").contains("Inside: nobody.")
     expect send("ann", "try") == tried
     expect send("ann", "keep") == nothing_to_keep  // That was a trial too, and named no slacks.
@@ -41,7 +41,7 @@ test "a short trial can be kept from inside, and a refused one doesn't replace i
     expect send("ann", each("try s 41", "try s 9 k 1")).starts_with("! ")
     expect send("ann", "keep")
       == "ann keeps a trial's slacks: s 2, m 7.\nThe giant waits for: ann.\n"
-    expect threads_seen() == ["m: tied at 2 slack 7", "s: tied slack 2"]
+    expect threads_seen_by("ann") == ["m: tied at 2 slack 7", "s: tied slack 2"]
     expect send("ann", "look").contains("Inside: ann.")
     expect play("ann", ["try m 1 s 0", "keep"]).starts_with("ann keeps a trial's slacks: m 1, s 0.")
   })
@@ -53,11 +53,11 @@ test "nothing is kept while a thread is missing, and what's kept outlasts a rest
     rig_raft()
     _ = play("ann", ["hold", "in", "tie m", "try s 2 m 7", "untie m"])
     expect send("ann", "keep") == "! There's no thread on m.\n"
-    expect threads_seen() == ["s: tied slack 0"]
+    expect threads_seen_by("ann") == ["s: tied slack 0"]
 
     _ = play("ann", ["tie m at 3", "keep"])
     restart_with(["ann"])
-    expect threads_seen() == ["m: tied at 3 slack 7", "s: tied slack 2"]
+    expect threads_seen_by("ann") == ["m: tied at 3 slack 7", "s: tied slack 2"]
   })
 }
 
@@ -80,7 +80,7 @@ test "when two keep their trials as a third unties a thread, each is kept whole 
 
     parts: List<Text> = if is_untied { ["s"] } else { ["m", "s"] }
     slacks: List<Int> = if kept.is_empty() { [0] } else { kept }
-    seen = threads_seen()
+    seen = threads_seen_by("ann")
     expect slacks.any(slack => seen == parts.map(part => "{part}: tied slack {slack}"))
   })
 }
@@ -106,9 +106,7 @@ test "keeping a slack brings the giant back, and earns a place on the plaque" {
 test "a rigger stays on the plaque unless the slack that's kept is a different one" {
   with_server(() => {
     sign_up(["ann", "bo"])
-    begin_raft(["bo"])
-    build_raft()
-    _ = play("ann", ["hold"])
+    build_held_raft(["bo"])
     _ = play("bo", ["in", "tie s", "out"])
     (slack, builders) = each((0, "ann, bo"), (1, "ann"))
     expect play("ann", ["try s {slack}", "keep"])
@@ -121,9 +119,7 @@ test "a rigger stays on the plaque unless the slack that's kept is a different o
 test "a keep tells of every thread that it names, but only takes over those that it changes" {
   with_server(() => {
     sign_up(["ann", "bo", "cy", "di"])
-    begin_raft(["bo", "cy", "di"])
-    build_raft()
-    _ = play("ann", ["hold"])
+    build_held_raft(["bo", "cy", "di"])
     _ = play("bo", ["in", "tie s", "out"])
     _ = play("cy", ["in", "tie m slack 20", "out"])
     kept = "di keeps a trial's slacks: s 0, m 21.\n"
@@ -167,7 +163,7 @@ test "there's nothing to keep before a trial, after a plain one or on a new conn
     scenarios.close("ann")
     log_in("ann", "ann")
     expect send("ann", "keep") == nothing_to_keep
-    expect threads_seen() == ["s: tied slack 0"]
+    expect threads_seen_by("ann") == ["s: tied slack 0"]
   })
 }
 
@@ -182,8 +178,8 @@ test "a trial can only be kept at its own bottle" {
     _ = play("ann", ["try s 3", "visit 1"])
     expect send("ann", "keep") == nothing_to_keep
     _ = play("ann", ["visit 2", "keep"])
-    expect threads_seen("look 1") == ["s: tied slack 0"]
-    expect threads_seen("look 2") == ["s: tied slack 3"]
+    expect threads_seen_by("ann", "look 1") == ["s: tied slack 0"]
+    expect threads_seen_by("ann", "look 2") == ["s: tied slack 3"]
   })
 }
 
@@ -200,13 +196,13 @@ test "only the crew can keep a trial, though anyone can make one" {
     expect send("bo", "keep") == outsider
     _ = play("ann", ["invite bo", "dismiss bo"])
     expect send("bo", "keep").ends_with(outsider)
-    expect threads_seen() == ["s: tied slack 0"]
+    expect threads_seen_by("ann") == ["s: tied slack 0"]
 
     _ = play("ann", ["in", "untie s"])
     expect send("bo", "keep").ends_with("! There's no thread on s.\n")
     _ = play("ann", ["tie s", "invite bo"])
     _ = play("bo", ["keep"])
-    expect threads_seen() == ["s: tied slack 3"]
+    expect threads_seen_by("ann") == ["s: tied slack 3"]
   })
 }
 
@@ -223,7 +219,7 @@ test "each of a player's connections keeps its own trial, wherever the other has
     _ = play("again", ["visit 1"])
     for (connection, slack) in [("ann", 3), ("again", 4)] {
       _ = play(connection, ["keep"])
-      expect threads_seen() == ["s: tied slack {slack}"]
+      expect threads_seen_by("ann") == ["s: tied slack {slack}"]
     }
   })
 }

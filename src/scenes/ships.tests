@@ -33,6 +33,13 @@ pub fn build_raft() {
   assemble_raft("ann", () => {})
 }
 
+// ann begins a raft, holds it and builds it. It has no thread yet.
+pub fn build_held_raft(guests: [Str] = []) {
+  begin_raft(guests)
+  _ = play("ann", ["hold"])
+  build_raft()
+}
+
 // ann begins a raft, builds it, ties its one thread and climbs out. It isn't held.
 pub fn rig_raft(rigging: Str = "tie s") {
   begin_raft()
