@@ -14,6 +14,24 @@ test "a stranger's line at the gate closes the connection, and the next isn't ru
   })
 }
 
+test "the gate repeats its instructions as often as needed, but closes on a long line" {
+  with_server(() => {
+    connect("ann")
+    for line in ["", "help", "login ann"] {
+      reply = write_bytes("ann", "{line}\n", 1s)
+      expect not reply.is_closed()
+        and reply.bytes().utf8_lossy().lines() == [
+          "New here?  signup NAME PASSWORD",
+          "Old hand?  login NAME PASSWORD",
+          "This line isn't encrypted, so don't use a password that you use elsewhere.",
+        ]
+    }
+
+    last = write_bytes("ann", "{"x".repeat(257)}\n", 1s)
+    expect last.bytes() == "! That line is too long.\n" and last.is_closed()
+  })
+}
+
 test "a slip of the fingers doesn't end a session" {
   with_server(() => {
     sign_up(["ann"])

@@ -1,8 +1,8 @@
 // Beginning bottles, and working at them alone or in a crew.
 import tasks
 import server/scenarios
-import ./client { await_tug, listen, play, send, sign_up, with_server }
-import ./ships { rig_cutter, rig_sloop }
+import ./client { await_tug, connect, expect_ending, listen, play, send, sign_up, with_server }
+import ./ships { begin_raft, build_held_raft, rig_cutter, rig_sloop }
 
 with scenarios
 
@@ -45,7 +45,99 @@ test "an abandoned bottle leaves nothing behind, and makes room for another" {
   })
 }
 
+test "only a bottle that's there can be abandoned, and a ship's name has at most 40 characters" {
+  with_server(() => {
+    sign_up(["ann"])
+    expect send("ann", "abandon 1") == "! There's no unfinished bottle 1.\n"
+    expect send("ann", "begin flask {"a".repeat(41)}")
+      == "! A ship's name has at most 40 characters.\n"
+    title = "船".repeat(40)
+    expect send("ann", "begin flask {title}").starts_with("Bottle 1: \"{title}\",")
+  })
+}
+
+// ## Parts
+
+test "a part that's taller than every neck can be made, but not fed" {
+  with_server(() => {
+    sign_up(["ann"])
+    _ = play("ann", ["begin flask Tub", "mast q 4 right 4", "hull t # # # # #"])
+    for part in ["q", "t"] {
+      expect send("ann", "feed {part}")
+        == "! {part} is too tall for the neck, which takes 4 rows.\n"
+    }
+  })
+}
+
+test "a ship can be taken apart again, and each job is told" {
+  with_server(() => {
+    sign_up(["ann"])
+    build_held_raft()
+    _ = play("ann", ["in"])
+    jobs = [
+      ("tie m at 2 via 13 0 slack 7", "runs a thread from m out through the neck, with slack 7"),
+      ("untie m", "unties the thread on m"),
+      ("unfasten s", "unfastens s"),
+      ("move s 20 9", "slings s over to 20 9"),
+      ("withdraw s", "works s back out to the bench"),
+      ("scrap s", "scraps s"),
+    ]
+    for (line, deed) in jobs { expect send("ann", line).starts_with("ann {deed}.\n") }
+
+    _ = play("ann", ["tie m"])
+    expect_ending(send("ann", "try"), [
+      "  m: slack 0, taut at 0, up by 5",
+      "The giant wouldn't shelve this ship yet.",
+      "  Missing: a sail",
+      "  Still inside: ann",
+      "  Held by: ann",
+    ])
+  })
+}
+
 // ## Crews
+
+test "an owner can't dismiss or invite themselves, or be fetched from outside" {
+  with_server(() => {
+    sign_up(["ann"])
+    _ = play("ann", ["begin flask Tub"])
+    expect send("ann", "dismiss ann") == "! You can't dismiss yourself.\n"
+    expect send("ann", "invite ann") == "! ann is in the crew already.\n"
+    expect send("ann", "fetch ann") == "! ann isn't in the bottle.\n"
+  })
+}
+
+test "a player who's invited while they're away is never told, but is in the crew" {
+  with_server(() => {
+    sign_up(["ann", "bo"])
+    _ = play("bo", ["quit"])
+    build_held_raft()
+    expect send("ann", "invite bo") == "ann takes bo into the crew.\n"
+
+    connect("back")
+    expect send("back", "login bo tar-and-twine") + listen("back")
+      == "Welcome to the yard, bo.\nType help for the handbook, or help example for a first ship.\n"
+    expect play("back", ["visit 1", "in"]) == "bo crawls in through the neck.\n"
+  })
+}
+
+test "an invitation needs a bottle, a known guest and the owner, and a refused one isn't heard" {
+  with_server(() => {
+    sign_up(["ann", "bo", "cy"])
+    expect send("bo", "invite eve").starts_with("! You aren't at an unfinished bottle.")
+    begin_raft()
+    _ = play("bo", ["visit 1"])
+    _ = listen("cy")
+    expect send("bo", "invite eve") == "! Nobody called eve works here.\n"
+    expect send("bo", "invite cy") == "! You aren't in this crew. Ask ann to invite you.\n"
+
+    // bo is at the bottle already, so he isn't told the way there.
+    _ = play("ann", ["invite bo"])
+    expect listen("bo") == "* ann takes bo into the crew.\n"
+    expect send("bo", "invite cy") == "! Only ann, who began this ship, can do that.\n"
+    expect listen("cy") == ""
+  })
+}
 
 test "a visitor can look, but can't work until they're invited" {
   with_server(() => {
