@@ -273,8 +273,8 @@ pub spec fn Berth.is_finished_by(self, raising: Raising) -> Bool {
   @inside.is_empty()
     and raising.snag is none
     and (any _, part in @ship.parts { part.design is :sail(_) })
-    and raising.end.pose.is_in_bottle()
-    and every name, _ in @ship.parts { @ship.joints.all.has(name) and raising.end.pose.is_up(name) }
+    and raising.end.is_in_bottle()
+    and every name, _ in @ship.parts { @ship.joints.all.has(name) and raising.end.is_up(name) }
 }
 
 // Why the giant won't cork the bottle after this raising. If there's nothing, the ship is finished.
@@ -284,13 +284,13 @@ pub fn Berth.hindrances(self, raising: Raising) -> List<Hindrance> {
   var found = List<Hindrance>()
   for name, _ in @ship.parts {
     invariant found.is_empty() == every done, _ in @ship.parts {
-      _rest.has(done) or (@ship.joints.all.has(done) and raising.end.pose.is_up(done))
+      _rest.has(done) or (@ship.joints.all.has(done) and raising.end.is_up(done))
     }
 
-    if @part_hindrance(name, raising.end.pose) is some(hindrance) { found.push(hindrance) }
+    if @part_hindrance(name, raising.end) is some(hindrance) { found.push(hindrance) }
   }
 
-  found += sticking_out(raising.end.pose)
+  found += sticking_out(raising.end)
   if not @ship.parts.any((_, part) => part.design is :sail(_)) { found.push(:no_sail) }
   if raising.snag is not none { found.push(:snagged) }
   found + @inside.map(worker => Hindrance.still_inside(worker))

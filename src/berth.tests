@@ -62,7 +62,7 @@ test "a sail that swings out of the mouth holds the ship up" {
     berth.work("ann", job)
   }
 
-  expect tug.play(berth.ship).end.pose.layout.body("jib") == [Cell(-1, 7)]
+  expect tug.play(berth.ship).end.layout.body("jib") == [Cell(-1, 7)]
   expect hindrances_now(berth) == [:sticks_out("jib")]
 }
 
@@ -191,7 +191,7 @@ test "whatever a crew does, parts keep their shape, stay apart and hold together
     expect_sound(berth.ship, berth.ship.layout.bodies)
     if round % 10 == 0 {
       raising = tug.play(berth.ship)
-      expect_sound(berth.ship, raising.end.pose.layout.bodies)
+      expect_sound(berth.ship, raising.end.layout.bodies)
       expect not film.shoot(raising, berth.hindrances(raising)).frames.is_empty()
     }
   }

@@ -19,7 +19,7 @@ pub fn shoot(raising: Raising, hindrances: [Hindrance]) -> Film {
     commentary.add(caption(scene.drawn, tell(event)))
     if event is :taut(_) { continue }
     told += 1
-    if told % sights_per_frame == 0 and scene.pose.layout != raising.end.pose.layout {
+    if told % sights_per_frame == 0 and scene.pose.layout != raising.end.layout {
       frames.push(replace(edit commentary, "") + picture.draw(scene.pose))
     }
   }
@@ -37,7 +37,7 @@ pub fn in_one_frame(raising: Raising) -> Text {
 fn ending(raising: Raising) -> Text {
   stop = if raising.snag is none { "" } else { caption(raising.stopped_at, "everything stops") }
   snag = if raising.snag is some(:hit(hit)) { hit.collision.at } else { none }
-  stop + picture.draw(raising.end.pose, picture.Extras { snag })
+  stop + picture.draw(raising.end, picture.Extras { snag })
 }
 
 pub fn in_spans(drawn: Int) -> Int { nearest(drawn, span) }

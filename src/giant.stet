@@ -70,7 +70,7 @@ fn shelve(edit state: State, number: Int, site: Site, raising: tug.Raising, now:
   proved require site.berth.inside.is_empty() and raising.snag is none
 
   // All of it is behind the cork.
-  proved require raising.end.pose.is_in_bottle()
+  proved require raising.end.is_in_bottle()
 
   exhibit = Exhibit {
     title: site.berth.title,
@@ -79,7 +79,7 @@ fn shelve(edit state: State, number: Int, site: Site, raising: tug.Raising, now:
     parts: site.berth.ship.parts.size,
     tugs: site.tugs,
     finished: now,
-    picture: picture.draw(raising.end.pose, picture.Extras { is_corked: true }),
+    picture: picture.draw(raising.end, picture.Extras { is_corked: true }),
   }
 
   line =

@@ -24,7 +24,7 @@ test "a rigged sloop is drawn with its thread, its workers and rulers" {
 test "a finished sloop is drawn with its sail set and a cork" {
   var ship = sloop()
   tie(edit ship, "jib")
-  expect draw(tug.play(ship).end.pose, Extras { is_corked: true }).lines()[..10] == [
+  expect draw(tug.play(ship).end, Extras { is_corked: true }).lines()[..10] == [
     `                _________________________________________________`,
     `               /                                                 \`,
     `              /                      ||                           |`,

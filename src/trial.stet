@@ -20,7 +20,7 @@ pub data Trial { raising: Raising, verdict: Verdict }
 
 pub fn run(berth: Berth, player: Str, plan: Plan) -> Trial {
   claim if succeeds {
-    result.raising.end.pose.ship.is_retied(berth.ship, plan.slacks, player)
+    result.raising.end.ship.is_retied(berth.ship, plan.slacks, player)
   }
 
   if berth.ship.threads.is_empty() { fail Refusal("There are no threads to pull.") }
@@ -53,11 +53,11 @@ pub fn report(berth: Berth, player: Str, plan: Plan) -> Text {
 }
 
 fn thread_lines(raising: Raising) -> Text {
-  raising.end.pose.ship.parts.filter_map((part, _) => thread_line(raising, part)).join("")
+  raising.end.ship.parts.filter_map((part, _) => thread_line(raising, part)).join("")
 }
 
 fn thread_line(raising: Raising, part: Str) -> Text? {
-  tied = try raising.end.pose.ship.threads.get(part)
+  tied = try raising.end.ship.threads.get(part)
   first_pull = raising.events.first_where(((event, _)) => event == :taut(part))
   taut = first_pull.map(((_, scene)) => "taut at {film.in_spans(scene.drawn)}") else "never taut"
   up = raising.up_by(part).map(arm => "up by {arm}") else "not up"
@@ -78,7 +78,7 @@ pub fn foretells_the_giant(
 
   foretold = run(tried, player, Plan { slacks }) catch _ { return proof_only(true) }
   site = state.sites.get(number) else return proof_only(true)
-  spec is_as_tried = identical(Frozen.of(site.berth.ship), foretold.raising.end.pose.ship)
+  spec is_as_tried = identical(Frozen.of(site.berth.ship), foretold.raising.end.ship)
     and site.berth.inside == tried.inside
     and site.berth.holders == tried.holders
     and state.shelf.row(number) is none
@@ -96,8 +96,8 @@ pub fn is_the_same_once_kept(edit berth: Berth, player: Str, slacks: Slacks) -> 
   before = report(berth, player, Plan { slacks }) catch _ { return true }
   berth.work(player, :retie(slacks)) catch _ { return true }
   kept = run(berth, player, Plan {}) catch _ { return false }
-  proof has_same_threads(tried.raising.end.pose.ship, kept.raising.end.pose.ship)
-  prove identical(kept.raising.end.pose.ship, tried.raising.end.pose.ship)
+  proof has_same_threads(tried.raising.end.ship, kept.raising.end.ship)
+  prove identical(kept.raising.end.ship, tried.raising.end.ship)
   prove identical(kept.raising, tried.raising)
   prove identical(kept.verdict, tried.verdict)
   after = report(berth, player, Plan {}) catch _ { return false }

@@ -22,16 +22,20 @@ pub data Held { part: Text, tied: Thread, line: Line, has_pulled: Bool = false }
 // hand, and `arm_needed` is the furthest that any step so far would take it.
 pub data Scene { pose: Pose, drawn: Int, arm_needed: Int = 0 }
 
-// `stopped_at` is how far his hand got. That's only further than in `end` if a snag came during a
-// step that his arm was too short to finish.
-pub data Raising { events: List<(Event, Scene)>, end: Scene, snag: Snag?, stopped_at: Int }
+// A whole raising. It ends in one of these ways:
+// - Every part that has a thread is up, and there's no snag.
+// - A step snags, so it isn't taken. The giant's hand stops where that step began.
+// - His arm runs out, in slack or in a step that's then not taken. That's `:out_of_reach`.
+// - His arm is too short to finish one step, but meanwhile another begins, and snags. It's that
+//   snag that is told, and his hand stops where its step began. The parts stay as they were before
+//   the unfinished step, so a hit may be ahead of them.
+//
+// However it ends, `end` is the pose after the last step that was taken, no event has a later one,
+// and `stopped_at` is how far his hand got.
+pub data Raising { events: List<(Event, Scene)>, end: Pose, snag: Snag?, stopped_at: Int }
 
-// No step draws much more than a span, so this can finish any that begins within the giant's reach.
-const long_arm = 2 * thread.reach
-
-type AnyArm = Int where 1 <= it <= long_arm
-
-type Tug { arm: AnyArm, scene: Scene, fist: List<Held>, events: List<(Event, Scene)> = [] }
+// `limit` is the length of the giant's arm, in the same units as `scene.drawn`.
+type Tug { limit: Size, scene: Scene, fist: List<Held>, events: List<(Event, Scene)> = [] }
   // Each thread's account is of the real thread: its length as it was rigged, its route from where
   // its knot is now, and how far the giant's hand has gone.
   claim every held in @fist {
@@ -41,7 +45,7 @@ type Tug { arm: AnyArm, scene: Scene, fist: List<Held>, events: List<(Event, Sce
       and held.line.hauled == @scene.drawn
   }
   // His arm is only so long.
-  claim @scene.drawn <= @arm * span and @scene.arm_needed <= @arm * span
+  claim @scene.drawn <= @limit and @scene.arm_needed <= @limit
   // He holds each thread until its part is up.
   claim every part, _ in @scene.pose.ship.threads {
     @scene.pose.is_up(part) or any held in @fist { held.part == part }
@@ -65,16 +69,16 @@ type Tug { arm: AnyArm, scene: Scene, fist: List<Held>, events: List<(Event, Sce
   // A part goes no further than the giant can really draw it.
   claim every method {
     identical(@scene.pose, old @scene.pose)
-      or any held in old @fist { can_draw_to(@scene.pose, held, old @fist, @arm) }
+      or any held in old @fist { can_draw_to(@scene.pose, held, old @fist, @limit) }
   }
 
 // Whether drawing on one thread can bring the ship to the pose `next`. That thread has to come in,
 // and when it's taut there, the giant's hand has to be within his reach, with enough left of each
 // thread that has gone the other way.
-spec fn can_draw_to(next: Pose, puller: Held, fist: [Held], arm: Int) -> Bool {
+spec fn can_draw_to(next: Pose, puller: Held, fist: [Held], limit: Int) -> Bool {
   inside = next.route_length(puller.part, puller.tied)
   drawn = puller.line.length - inside
-  inside < puller.line.inside and drawn <= arm * span and every held in fist {
+  inside < puller.line.inside and drawn <= limit and every held in fist {
     needed = next.route_length(held.part, held.tied)
     needed <= held.line.inside or needed + drawn <= held.line.length
   }
@@ -96,27 +100,49 @@ spec fn can_pull(ship: Ship, tied: Str, moved: Str) -> Bool {
 }
 
 pub fn play(ship: Ship, arm: Arm = thread.reach) -> Raising {
-  claim identical(result.end.pose.ship, Frozen.of(ship))
+  // The parts are left where real steps took them, whatever was seen by looking ahead.
+  claim identical(result.end, take_steps(ship, arm).0.scene.pose)
+  claim identical(result.end.ship, Frozen.of(ship))
 
-  // However a raising ends, no thread that's still held has stretched.
-  claim every part, tied in ship.threads {
-    result.end.pose.is_up(part)
-      or result.end.pose.route_length(part, tied) + result.end.drawn
-        <= rigged_length(result.end.pose.ship, part, tied)
-  }
-
-  // He goes no further than his arm allows, and nor does any step that the ship has taken.
+  // The giant goes no further than his arm allows.
   claim result.stopped_at <= arm * span
-  claim result.end.drawn <= arm * span and result.end.arm_needed <= arm * span
 
   // Unless something snags, whatever has a thread goes all the way up.
   claim if result.snag is none {
-    every part, _ in ship.threads { result.end.pose.is_up(part) }
+    every part, _ in ship.threads { result.end.is_up(part) }
   }
+
+  (tug, snag) = take_steps(ship, arm)
+  ahead = if snag == :out_of_reach { tug.look_ahead() } else { none }
+  stop = ahead else Stop { snag, drawn: tug.scene.drawn }
+  Raising {
+    events: tug.events + stop.pulls,
+    end: tug.scene.pose,
+    snag: stop.snag,
+    stopped_at: stop.drawn,
+  }
+}
+
+// Takes every step that this arm can. Returns the tug as it then stands, and what stopped it.
+fn take_steps(ship: Ship, arm: Arm) -> (Tug, Snag?) {
+  claim identical(result.0.scene.pose.ship, Frozen.of(ship)) and result.0.limit == arm * span
+
+  // However it ends, no thread that's still held has stretched.
+  claim every part, tied in ship.threads {
+    spec end = result.0.scene
+    end.pose.is_up(part)
+      or end.pose.route_length(part, tied) + end.drawn <= rigged_length(end.pose.ship, part, tied)
+  }
+
+  // The giant goes no further than his arm allows, and nor does any step that the ship has taken.
+  claim result.0.scene.drawn <= arm * span and result.0.scene.arm_needed <= arm * span
+
+  // He only stops without a snag once he has let go of every thread.
+  claim result.1 is not none or result.0.fist.is_empty()
 
   var tug = Tug(ship, arm)
   while not tug.fist.is_empty() {
-    invariant identical(tug.scene.pose.ship, Frozen.of(ship)) and tug.arm == arm
+    invariant identical(tug.scene.pose.ship, Frozen.of(ship)) and tug.limit == arm * span
 
     tug.step() catch snag {
       // Each held thread is within its length, and each whose part isn't up is still held.
@@ -131,29 +157,31 @@ pub fn play(ship: Ship, arm: Arm = thread.reach) -> Raising {
           or any held in tug.fist { held.part == part and identical(held.tied, tied) }
       }
 
-      if snag == :out_of_reach and tug.snag_ahead() is some(raising) { return raising }
-      return Raising { events: tug.events, end: tug.scene, snag, stopped_at: tug.scene.drawn }
+      return (tug, snag)
     }
   }
 
-  Raising { events: tug.events, end: tug.scene, snag: none, stopped_at: tug.scene.drawn }
+  (tug, none)
 }
 
-// When the arm is too short to finish one step, others may still begin before it runs out. This
-// tries them with a longer arm, and returns the raising if one snags. The ship stays as it is now.
-fn Tug.snag_ahead(self) -> Raising? {
-  claim if result is some(raising) {
-    identical(raising.end, @scene)
-      and raising.snag is not none
-      and raising.stopped_at <= @arm * span
-  }
+// Where the giant's hand stops, and why. `pulls` are the threads that went taut on its way there,
+// once the parts had stopped.
+type Stop { snag: Snag?, drawn: Int, pulls: List<(Event, Scene)> = [] }
 
-  var longer = Tug { arm: long_arm, scene: @scene, fist: @fist }
-  while not longer.fist.is_empty() and longer.scene.drawn <= @arm * span {
+// Goes on with a longer arm, to see whether a step that begins within this one snags.
+fn Tug.look_ahead(self) -> Stop? {
+  claim if result is some(stop) { stop.snag is not none and stop.drawn <= @limit }
+
+  // No step draws much more than a span, so this can finish any that begins within the limit.
+  var longer = Tug { limit: @limit + thread.reach * span, scene: @scene, fist: @fist }
+  while not longer.fist.is_empty() and longer.scene.drawn <= @limit {
     longer.step() catch snag {
-      if longer.scene.drawn > @arm * span { return none }
-      events = @events + longer.events.filter(((event, _)) => event is :taut(_))
-      return Raising { events, end: @scene, snag, stopped_at: longer.scene.drawn }
+      if longer.scene.drawn > @limit { return none }
+      pulls = longer.events.filter_map(((event, then)) => {
+        if event is :taut(_) { (event, Scene { ..@scene, drawn: then.drawn }) } else { none }
+      })
+
+      return Stop { snag, drawn: longer.scene.drawn, pulls }
     }
   }
 
@@ -168,20 +196,20 @@ fn Tug.new(ship: Ship, arm: Arm) -> Tug {
     Held { part, tied, line: Line(start.route_length(part, tied), tied.slack * span) }
   })
 
-  Tug { arm, scene: Scene { pose: start, drawn: 0 }, fist }
+  Tug { limit: arm * span, scene: Scene { pose: start, drawn: 0 }, fist }
 }
 
 // Draws the threads until one is taut, and lets that one move its part by a notch.
 fn Tug.step(edit self) {
   tautest = @fist.find_min_by(held => held.line.slack()) else return
-  @haul(min(@fist[tautest].line.slack(), @arm * span - @scene.drawn))
+  @haul(min(@fist[tautest].line.slack(), @limit - @scene.drawn))
   if @fist[tautest].line.slack() > 0 { fail Snag.out_of_reach }
   @pull(tautest)
 }
 
 fn Tug.haul(edit self, distance: Int) {
   proved require distance >= 0 and every held in @fist { distance <= held.line.slack() }
-  proved require @scene.drawn + distance <= @arm * span
+  proved require @scene.drawn + distance <= @limit
 
   // Taking up slack moves nothing.
   claim identical(@scene.pose, old @scene.pose)
@@ -204,8 +232,8 @@ fn Tug.pull(edit self, index: Int) {
   next = @scene.pose.advanced(moving) catch hit { fail Snag.hit(hit) }
   if next.route_length(part, tied) >= line.inside { fail Snag.wrong_way(part, moving) }
   followed = follow_knots(@fist, next, moving)
-  step_end = check_draw(@fist, followed, index, moving, @arm)
-  prove any held in @fist { can_draw_to(next, held, @fist, @arm) }
+  step_end = check_draw(@fist, followed, index, moving, @limit)
+  prove any held in @fist { can_draw_to(next, held, @fist, @limit) }
   @fist = followed
   @fist.retain(held => next.next_to_move(held.part) is not none)
   @scene.pose = next
@@ -237,15 +265,15 @@ fn follow_knots(fist: [Held], next: Pose, moving: Str) -> List<Held> fails Snag 
 
 // A part moves a whole step at once, but it takes the giant until one of the threads that came in
 // with it is taut again. This returns where his hand is then, and fails if it can't go that far.
-fn check_draw(before: [Held], after: [Held], puller: Int, moving: Str, arm: AnyArm) -> Int
+fn check_draw(before: [Held], after: [Held], puller: Int, moving: Str, limit: Size) -> Int
     fails Snag {
   proved require 0 <= puller < after.size == before.size
   proved require after[puller].line.inside < before[puller].line.inside
-  claim if succeeds { result <= arm * span }
+  claim if succeeds { result <= limit }
   claim if succeeds {
     any i, taut in after {
       taut.line.inside < before[i].line.inside
-        and taut.line.length - taut.line.inside <= arm * span
+        and taut.line.length - taut.line.inside <= limit
         and every j, held in after {
           held.line.inside <= before[j].line.inside or held.line.slack() >= taut.line.slack()
         }
@@ -265,7 +293,7 @@ fn check_draw(before: [Held], after: [Held], puller: Int, moving: Str, arm: AnyA
   }
 
   step_end = after[lead].line.hauled + distance
-  if step_end > arm * span { fail Snag.out_of_reach }
+  if step_end > limit { fail Snag.out_of_reach }
   step_end
 }
 
@@ -285,7 +313,6 @@ fn milestone(now: Pose, part: Str) -> Event? {
 // The shortest arm that gets a part all the way up, or none if this raising didn't. A sail that's
 // one cell wide is up along with its mast, and has no event of its own.
 pub fn Raising.up_by(self, part: Str) -> Int? {
-  if @end.pose.next_to_move(part) is not none { return none }
   (_, scene) = try @events.first_where(((_, then)) => then.pose.next_to_move(part) is none)
   scene.arm_needed.ceil_div(span)
 }

@@ -89,8 +89,8 @@ test "a thread that's led astern holds its mast back, unless it has slack" {
 
   tie(edit ship, "spanker", slack: 22, eye: Cell(25, 1))
   raising = play(ship)
-  expect raising.snag is none and raising.end.pose.next_to_move("spanker") is none
-  expect raising.end.pose.next_to_move("jib") == "jib"  // It has no thread.
+  expect raising.snag is none and raising.end.next_to_move("spanker") is none
+  expect raising.end.next_to_move("jib") == "jib"  // It has no thread.
 }
 
 test "a thread that's only too short for a mast's last notch still holds it back" {
@@ -294,7 +294,7 @@ test "in every bottle a ship goes up on honest threads, wherever its knots are" 
   expect_honest_threads(ship)
 
   raising = play(ship)
-  expect raising.snag is none and raising.end.pose.next_to_move("jib") is none
+  expect raising.snag is none and raising.end.next_to_move("jib") is none
 }
 
 test "that holds too for threads that pull against each other, whatever their slack" {
@@ -315,29 +315,39 @@ test "it holds for a sail whose thread is taut anywhere up to the giant's reach,
 
 // ## A shorter arm
 
+fn last_scene(ship: Ship, arm: Arm = thread.reach) -> Scene { take_steps(ship, arm).0.scene }
+
 // Plays the raising with every arm. Each goes as the giant's does until it runs out, and has a part
 // up just if it's as long as `up_by` says. One that gets as far as his snag tells of it, and of
-// every thread that went taut first.
+// every thread that went taut first, with the parts where its own steps left them.
 fn expect_least_arms(ship: Ship) {
   whole = play(ship)
+  whole_halt = last_scene(ship)
   for arm in 1..=thread.reach {
     short = play(ship, arm)
-    expect short.end.drawn <= arm * span
+    halt = last_scene(ship, arm)
+    expect halt.drawn <= short.stopped_at <= arm * span
+    expect short != whole or halt == whole_halt
     is_snagged =
       whole.snag is some(snag) and snag != :out_of_reach and whole.stopped_at <= arm * span
-    expect short.events == whole.events.filter(((event, scene)) => {
-      max(scene.drawn, scene.arm_needed) <= arm * span or (is_snagged and event is :taut(_))
+    expect short.events == whole.events.filter_map(((event, scene)) => {
+      if max(scene.drawn, scene.arm_needed) <= arm * span { return some((event, scene)) }
+      if is_snagged and event is :taut(_) {
+        (event, Scene { ..halt, drawn: scene.drawn })
+      } else {
+        none
+      }
     })
 
     if is_snagged {
       expect short.snag == whole.snag and short.stopped_at == whole.stopped_at
-      expect (short == whole) == (whole.end.arm_needed <= arm * span)
+      expect (short == whole) == (whole_halt.arm_needed <= arm * span)
     } else {
       expect short.snag == :out_of_reach or short == whole
     }
 
     for part, _ in ship.threads {
-      is_up = short.end.pose.next_to_move(part) is none
+      is_up = short.end.next_to_move(part) is none
       expect is_up == (whole.up_by(part) is some(least) and least <= arm)
       expect short.up_by(part) == if is_up { whole.up_by(part) } else { none }
       expect short.up_by(part) != 0
@@ -407,19 +417,20 @@ test "a pull tells the snag whose step began within it, and never another" (riva
   // This is over long before the giant's arm runs out.
   ship = sloop_with(rival)
   whole = play(ship)
+  end = last_scene(ship)
   expect whole.snag != :out_of_reach
 
   // A span more of slack on every thread puts everything off by a span, so the giant's own arm can
   // be made to run out at the same point as a short one.
-  for arm in 1..=whole.end.drawn / span + 2 {
+  for arm in 1..=end.drawn / span + 2 {
     var pulls: List<Raising> = [play(ship, arm)]
     if arm >= 4 + rival.slack { pulls.push(play(sloop_with(rival, thread.reach - arm))) }
 
     for pull in pulls {
       if whole.snag is none {
-        expect pull.snag == if whole.end.arm_needed <= arm * span { none } else { :out_of_reach }
+        expect pull.snag == if end.arm_needed <= arm * span { none } else { :out_of_reach }
       } else {
-        expect pull.snag == if whole.end.drawn <= arm * span { whole.snag } else { :out_of_reach }
+        expect pull.snag == if end.drawn <= arm * span { whole.snag } else { :out_of_reach }
       }
     }
   }
