@@ -9,7 +9,7 @@ import ./refusal { Refusal }
 import ./state { database, Player }
 import ./words
 
-const max_line_size = 256
+const max_sign_in_size = 256
 const sign_ups = rate.Rate { name: "sign-ups", n: 100, per: 1h }  // from one address
 
 const instructions = """
@@ -24,7 +24,7 @@ pub fn admit(edit connection: listener.Connection) -> Text? {
   connection.send("THE GIANT'S BOTTLED FLEET\nShipwrights wanted. Must be small.\n\n{instructions}")
   loop {
     connection.mark_idle()
-    line = connection.read_line(max_line_size).utf8_lossy()
+    line = connection.read_line(max_sign_in_size).utf8_lossy()
     match line.words().list() {
       ["signup", name, password] => {
         return sign_up(connection, name, password) catch refusal {

@@ -14,7 +14,7 @@ import ./giant
 import ./pose
 import ./privacy
 import ./state { database }
-import ./talk
+import ./session
 import ./tug
 
 // A mast or a sail only moves when a thread pulls it.
@@ -22,7 +22,7 @@ claim never uses pose.Pose.advanced except [tug.Tug.pull]
 
 // The yard is only changed by a player's command, a sign-up or the giant's tug.
 claim never uses saved_state.Database.change except [
-  talk.act,
+  session.act,
   gate.add_player,
   do_the_giants_rounds,
 ]
@@ -44,10 +44,10 @@ fn serve(options: Options) {
   has_listened = listener.serve(
     options.listen.host,
     options.listen.port,
-    talk.options,
+    session.options,
     port => Console.line("listening on {options.listen.line_with_port(port)}"),
-    connection => talk.handle_connection(edit connection),
-    talk.send_goodbye,
+    connection => session.handle_connection(edit connection),
+    session.send_goodbye,
     background: do_the_giants_rounds,
   )
   if not has_listened { tasks.quit(1) }

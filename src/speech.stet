@@ -2,7 +2,7 @@
 // the server's words, so each line is short and names its speaker.
 import ./news
 
-const max_line_size = 80  // in bytes, so it's at most that many columns
+const max_sent_line_size = 80  // in bytes, so it's at most that many columns
 const max_char_size = 4
 
 // The lines leave room for the mark that news begins with. `talk` has no space at either end.
@@ -12,7 +12,7 @@ pub fn lines(player: Str, talk: Str) -> List<Text> {
   }
 
   label = "{player} says: "
-  wrap(talk, max_line_size - news.mark.size - label.size).map(piece => "{label}{piece}")
+  wrap(talk, max_sent_line_size - news.mark.size - label.size).map(piece => "{label}{piece}")
 }
 
 // Breaks at spaces where it can, and drops those.

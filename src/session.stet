@@ -1,4 +1,4 @@
-// Handles one connection.
+// One connection, from the gate to its goodbye: its lines, its replies and the news that it hears.
 import cores
 import error
 import net
@@ -18,7 +18,7 @@ import ./state { database, State }
 import ./trial { Plan, Tried }
 import ./views
 
-const max_line_size = 512
+const max_command_size = 512
 const frame_pause = 1s
 const never_woken = tasks.Notify.new()
 
@@ -99,7 +99,11 @@ fn next_line(edit connection: listener.Connection, seen: Int) -> Text? {
   }
 
   connection.mark_idle()
-  input = connection.read_line_or(max_line_size, watch.key, () => watch.is_due()) catch :too_long {
+  input = connection.read_line_or(
+    max_command_size,
+    watch.key,
+    () => watch.is_due(),
+  ) catch :too_long {
     connection.skip_line()
     connection.send("! That line is too long.\n")
     return none
