@@ -5,7 +5,7 @@ import ./command { Action }
 import ./giant
 import ./news { Notice }
 import ./refusal { Refusal }
-import ./speech
+import ./talk
 import ./state { Site, State }
 import ./trial { Tried }
 import ./views
@@ -55,7 +55,7 @@ pub fn run(edit state: State, player: Str, action: Action, now: Moment) -> Text 
     :work(job) => work(edit state, player, job, now)
     :keep(last_trial) => keep(edit state, player, last_trial, now)
     :say(text) => {
-      lines = speech.lines(player, text)
+      lines = talk.lines(player, text)
       state.news.post(Notice { audience: :everyone, author: player, lines })
       lines.map(line => "{line}\n").join("")
     }

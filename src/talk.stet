@@ -5,14 +5,14 @@ import ./news
 const max_sent_line_size = 80  // in bytes, so it's at most that many columns
 const max_char_size = 4
 
-// The lines leave room for the mark that news begins with. `talk` has no space at either end.
-pub fn lines(player: Str, talk: Str) -> List<Text> {
+// The lines leave room for the mark that news begins with. `said` has no space at either end.
+pub fn lines(player: Str, said: Str) -> List<Text> {
   claim every line in result {
     news.mark.size + line.size <= 80 and line.starts_with("{player} says: ")
   }
 
   label = "{player} says: "
-  wrap(talk, max_sent_line_size - news.mark.size - label.size).map(piece => "{label}{piece}")
+  wrap(said, max_sent_line_size - news.mark.size - label.size).map(piece => "{label}{piece}")
 }
 
 // Breaks at spaces where it can, and drops those.
