@@ -175,8 +175,8 @@ fn expect_sound(ship: Ship, bodies: Map<Text, List<Cell>>) {
 
   // What the joints say is connected really does touch.
   for name, joint in ship.joints.all {
-    holder = bodies.get(joint.to else continue) else []
-    expect (bodies.get(name) else []).any(cell => grid.is_near(cell, holder))
+    support = bodies.get(joint.to else continue) else []
+    expect (bodies.get(name) else []).any(cell => grid.is_near(cell, support))
   }
 }
 

@@ -61,7 +61,7 @@ fn explain(snag: Snag) -> Text {
     :wrong_way(tied, part) if tied != part =>
       "The thread on {tied} drags {part} down. Give it slack until {part} is up."
     :wrong_way(_, part) => "The thread on {part} pulls it the wrong way. Lead it via another point."
-    :held_back(tied, part) => "The thread on {tied} is too short to let {part} move. Give it slack."
+    :too_short(tied, part) => "The thread on {tied} is too short to let {part} move. Give it slack."
     :out_of_reach => "The giant's arm ends at {thread.reach} spans. Use less slack, or lower knots."
   }
 }

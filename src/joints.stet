@@ -10,7 +10,9 @@ pub type Joints { pub readonly all: Map<Text, Joint> = Map() }
   // Each joint leads to a fastened part that's nearer the keel, so following them always ends
   // there.
   claim every _, joint in @all {
-    if joint.to is some(to) { @all.get(to) is some(holder) and holder.depth < joint.depth }
+    if joint.to is some(to) {
+      @all.get(to) is some(support) and support.depth < joint.depth
+    }
   }
   // There's only one keel, so the fastened parts are one ship and not two.
   // allow(slow-guard): a ship has a few dozen parts at most.
@@ -35,8 +37,8 @@ pub fn Joints.lay_keel(edit self, part: Str, by: Str) {
 pub fn Joints.join(edit self, part: Str, to: Str, by: Str) {
   require not @has(part)
 
-  holder = @all.get(to) else panic("a part is only joined to a fastened one")
-  @all[part] = Joint { to, depth: holder.depth + 1, by }
+  support = @all.get(to) else panic("a part is only joined to a fastened one")
+  @all[part] = Joint { to, depth: support.depth + 1, by }
 }
 
 pub fn Joints.release(edit self, part: Str) {

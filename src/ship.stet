@@ -27,13 +27,13 @@ pub type Ship {
       and has_shape(part.design, body)
       and every cell in body { cell.x >= 0 }
   }
-  // A part with a joint is in the bottle, and touches what holds it. The keel is in the putty.
+  // A part with a joint is in the bottle, and touches what supports it. The keel is in the putty.
   claim every name, joint in @joints.all {
     @parts.get(name) is some(part)
       and @layout.bodies.get(name) is some(body)
       and if joint.to is some(to) {
-        @parts.get(to) is some(holder)
-          and can_hold(holder.design, part.design)
+        @parts.get(to) is some(support)
+          and can_support(support.design, part.design)
           and @layout.bodies.get(to) is some(other)
           and grid.share_an_edge(body, other)
       } else {
@@ -68,8 +68,8 @@ spec fn has_shape(made: Design, body: [Cell]) -> Bool {
   }
 }
 
-spec fn can_hold(holder: Design, held: Design) -> Bool {
-  if held is :sail(_) { holder is :mast(_) } else { holder is :hull(_) }
+spec fn can_support(support: Design, part: Design) -> Bool {
+  if part is :sail(_) { support is :mast(_) } else { support is :hull(_) }
 }
 
 pub type Stage = bench | loose | fastened
@@ -204,13 +204,13 @@ pub fn Ship.move(edit self, name: Str, to: Cell) {
 // Carries a hull section or a mast to a place, and fastens it there.
 pub fn Ship.fasten(edit self, name: Str, at: Cell, by: Str) {
   @check_stage(name, :loose)
-  holder = @holder(name, at)
+  support = @find_support(name, at)
   @move(name, at)
-  if holder is some(to) { @joints.join(name, to, by) } else { @joints.lay_keel(name, by) }
+  if support is some(to) { @joints.join(name, to, by) } else { @joints.lay_keel(name, by) }
 }
 
-// The hull section that would hold a part at this place, or none if the part would be the keel.
-fn Ship.holder(self, name: Str, at: Cell) -> Text? {
+// The hull section that would support a part at this place, or none if it would be the keel.
+fn Ship.find_support(self, name: Str, at: Cell) -> Text? {
   claim if succeeds { @design(name) is not :sail(_) }
   claim if succeeds and result is none { @design(name) is :hull(_) and at.y == 0 }
   claim if succeeds and result is some(to) {

@@ -10,13 +10,13 @@ import ./thread { Arm, Line, Thread }
 pub type Snag =
   | hit(Hit)
   | wrong_way(thread: Text, part: Text)  // The taut thread wouldn't come out if the part moved on.
-  | held_back(thread: Text, part: Text)  // The thread is too short to let the part move on.
+  | too_short(thread: Text, part: Text)  // The thread is too short to let the part move on.
   | out_of_reach
 
 pub type Event = taut(Text) | leaning(Text) | upright(Text) | set(Text)
 
 // A thread in the giant's fist.
-pub data Held { part: Text, tied: Thread, line: Line, has_pulled: Bool = false }
+pub data Strand { part: Text, tied: Thread, line: Line, has_pulled: Bool = false }
 
 // `drawn` is how far the giant's hand has gone. A part takes a whole step at once, ahead of his
 // hand, and `arm_needed` is the furthest that any step so far would take it.
@@ -35,52 +35,52 @@ pub data Scene { pose: Pose, drawn: Int, arm_needed: Int = 0 }
 pub data Raising { events: List<(Event, Scene)>, end: Pose, snag: Snag?, stopped_at: Int }
 
 // `limit` is the length of the giant's arm, in the same units as `scene.drawn`.
-type Tug { limit: Size, scene: Scene, fist: List<Held>, events: List<(Event, Scene)> = [] }
+type Tug { limit: Size, scene: Scene, fist: List<Strand>, events: List<(Event, Scene)> = [] }
   // Each thread's account is of the real thread: its length as it was rigged, its route from where
   // its knot is now, and how far the giant's hand has gone.
-  claim every held in @fist {
-    @scene.pose.ship.threads.get(held.part) == held.tied
-      and held.line.length == rigged_length(@scene.pose.ship, held.part, held.tied)
-      and held.line.inside == @scene.pose.route_length(held.part, held.tied)
-      and held.line.hauled == @scene.drawn
+  claim every strand in @fist {
+    @scene.pose.ship.threads.get(strand.part) == strand.tied
+      and strand.line.length == rigged_length(@scene.pose.ship, strand.part, strand.tied)
+      and strand.line.inside == @scene.pose.route_length(strand.part, strand.tied)
+      and strand.line.hauled == @scene.drawn
   }
   // His arm is only so long.
   claim @scene.drawn <= @limit and @scene.arm_needed <= @limit
-  // He holds each thread until its part is up.
+  // Each thread stays in his fist until its part is up.
   claim every part, _ in @scene.pose.ship.threads {
-    @scene.pose.is_up(part) or any held in @fist { held.part == part }
+    @scene.pose.is_up(part) or any strand in @fist { strand.part == part }
   }
   // No thread stretches, even in the step in which he lets go of it.
   claim every method {
-    every held in old @fist {
-      @scene.pose.route_length(held.part, held.tied) + @scene.drawn <= held.line.length
+    every strand in old @fist {
+      @scene.pose.route_length(strand.part, strand.tied) + @scene.drawn <= strand.line.length
     }
   }
   // A part only moves if it's pulled by a thread that has no slack.
   claim every method {
     identical(@scene.pose.ship, old @scene.pose.ship) and every part: Text {
       @scene.pose.layout.bodies.get(part) == (old @scene).pose.layout.bodies.get(part)
-        or any held in old @fist {
-          held.line.inside + @scene.drawn == held.line.length
-            and can_pull(@scene.pose.ship, held.part, part)
+        or any strand in old @fist {
+          strand.line.inside + @scene.drawn == strand.line.length
+            and can_pull(@scene.pose.ship, strand.part, part)
         }
     }
   }
   // A part goes no further than the giant can really draw it.
   claim every method {
     identical(@scene.pose, old @scene.pose)
-      or any held in old @fist { can_draw_to(@scene.pose, held, old @fist, @limit) }
+      or any strand in old @fist { can_draw_to(@scene.pose, strand, old @fist, @limit) }
   }
 
 // Whether drawing on one thread can bring the ship to the pose `next`. That thread has to come in,
 // and when it's taut there, the giant's hand has to be within his reach, with enough left of each
 // thread that has gone the other way.
-spec fn can_draw_to(next: Pose, puller: Held, fist: [Held], limit: Int) -> Bool {
+spec fn can_draw_to(next: Pose, puller: Strand, fist: [Strand], limit: Int) -> Bool {
   inside = next.route_length(puller.part, puller.tied)
   drawn = puller.line.length - inside
-  inside < puller.line.inside and drawn <= limit and every held in fist {
-    needed = next.route_length(held.part, held.tied)
-    needed <= held.line.inside or needed + drawn <= held.line.length
+  inside < puller.line.inside and drawn <= limit and every strand in fist {
+    needed = next.route_length(strand.part, strand.tied)
+    needed <= strand.line.inside or needed + drawn <= strand.line.length
   }
 }
 
@@ -127,7 +127,7 @@ pub fn play(ship: Ship, arm: Arm = thread.reach) -> Raising {
 fn take_steps(ship: Ship, arm: Arm) -> (Tug, Snag?) {
   claim identical(result.0.scene.pose.ship, Frozen.of(ship)) and result.0.limit == arm * span
 
-  // However it ends, no thread that's still held has stretched.
+  // However it ends, no thread that's still in his fist has stretched.
   claim every part, tied in ship.threads {
     spec end = result.0.scene
     end.pose.is_up(part)
@@ -145,16 +145,16 @@ fn take_steps(ship: Ship, arm: Arm) -> (Tug, Snag?) {
     invariant identical(tug.scene.pose.ship, Frozen.of(ship)) and tug.limit == arm * span
 
     tug.step() catch snag {
-      // Each held thread is within its length, and each whose part isn't up is still held.
+      // Each strand is within its length, and each thread whose part isn't up is still a strand.
       spec end = tug.scene
-      prove every held in tug.fist {
-        end.pose.route_length(held.part, held.tied) + end.drawn
-          <= rigged_length(end.pose.ship, held.part, held.tied)
+      prove every strand in tug.fist {
+        end.pose.route_length(strand.part, strand.tied) + end.drawn
+          <= rigged_length(end.pose.ship, strand.part, strand.tied)
       }
 
       prove every part, tied in end.pose.ship.threads {
         end.pose.is_up(part)
-          or any held in tug.fist { held.part == part and identical(held.tied, tied) }
+          or any strand in tug.fist { strand.part == part and identical(strand.tied, tied) }
       }
 
       return (tug, snag)
@@ -193,7 +193,7 @@ fn Tug.new(ship: Ship, arm: Arm) -> Tug {
 
   start = Pose(ship)
   fist = ship.threads.map((part, tied) => {
-    Held { part, tied, line: Line(start.route_length(part, tied), tied.slack * span) }
+    Strand { part, tied, line: Line(start.route_length(part, tied), tied.slack * span) }
   })
 
   Tug { limit: arm * span, scene: Scene { pose: start, drawn: 0 }, fist }
@@ -201,20 +201,20 @@ fn Tug.new(ship: Ship, arm: Arm) -> Tug {
 
 // Draws the threads until one is taut, and lets that one move its part by a notch.
 fn Tug.step(edit self) {
-  tautest = @fist.find_min_by(held => held.line.slack()) else return
+  tautest = @fist.find_min_by(strand => strand.line.slack()) else return
   @haul(min(@fist[tautest].line.slack(), @limit - @scene.drawn))
   if @fist[tautest].line.slack() > 0 { fail Snag.out_of_reach }
   @pull(tautest)
 }
 
 fn Tug.haul(edit self, distance: Int) {
-  proved require distance >= 0 and every held in @fist { distance <= held.line.slack() }
+  proved require distance >= 0 and every strand in @fist { distance <= strand.line.slack() }
   proved require @scene.drawn + distance <= @limit
 
   // Taking up slack moves nothing.
   claim identical(@scene.pose, old @scene.pose)
 
-  for edit held in @fist { held.line.haul(distance) }
+  for edit strand in @fist { strand.line.haul(distance) }
 
   @scene.drawn += distance
 }
@@ -224,7 +224,7 @@ fn Tug.pull(edit self, index: Int) {
   // A slack thread pulls nothing.
   proved require 0 <= index < @fist.size and @fist[index].line.slack() == 0
 
-  Held { part, tied, line, has_pulled } = copy @fist[index]
+  Strand { part, tied, line, has_pulled } = copy @fist[index]
   if not has_pulled { @note(:taut(part)) }
   @fist[index].has_pulled = true
 
@@ -233,30 +233,30 @@ fn Tug.pull(edit self, index: Int) {
   if next.route_length(part, tied) >= line.inside { fail Snag.wrong_way(part, moving) }
   followed = follow_knots(@fist, next, moving)
   step_end = check_draw(@fist, followed, index, moving, @limit)
-  prove any held in @fist { can_draw_to(next, held, @fist, @limit) }
+  prove any strand in @fist { can_draw_to(next, strand, @fist, @limit) }
   @fist = followed
-  @fist.retain(held => next.next_to_move(held.part) is not none)
+  @fist.retain(strand => next.next_to_move(strand.part) is not none)
   @scene.pose = next
   @scene.arm_needed = max(@scene.arm_needed, step_end)
   if milestone(@scene.pose, moving) is some(event) { @note(event) }
 }
 
 // The threads once their knots have gone to `next`. It fails if one of them is too short for that.
-fn follow_knots(fist: [Held], next: Pose, moving: Str) -> List<Held> fails Snag {
+fn follow_knots(fist: [Strand], next: Pose, moving: Str) -> List<Strand> fails Snag {
   claim if succeeds {
-    result.size == fist.size and every i, held in result {
-      held.part == fist[i].part
-        and held.tied == fist[i].tied
-        and held.line.length == fist[i].line.length
-        and held.line.hauled == fist[i].line.hauled
-        and held.line.inside == next.route_length(held.part, held.tied)
+    result.size == fist.size and every i, strand in result {
+      strand.part == fist[i].part
+        and strand.tied == fist[i].tied
+        and strand.line.length == fist[i].line.length
+        and strand.line.hauled == fist[i].line.hauled
+        and strand.line.inside == next.route_length(strand.part, strand.tied)
     }
   }
 
   var followed = copy fist
-  for edit held in followed {
-    if not held.line.follow_knot(next.route_length(held.part, held.tied)) {
-      fail Snag.held_back(held.part, moving)
+  for edit strand in followed {
+    if not strand.line.follow_knot(next.route_length(strand.part, strand.tied)) {
+      fail Snag.too_short(strand.part, moving)
     }
   }
 
@@ -265,7 +265,7 @@ fn follow_knots(fist: [Held], next: Pose, moving: Str) -> List<Held> fails Snag 
 
 // A part moves a whole step at once, but it takes the giant until one of the threads that came in
 // with it is taut again. This returns where his hand is then, and fails if it can't go that far.
-fn check_draw(before: [Held], after: [Held], puller: Int, moving: Str, limit: Size) -> Int
+fn check_draw(before: [Strand], after: [Strand], puller: Int, moving: Str, limit: Size) -> Int
     fails Snag {
   proved require 0 <= puller < after.size == before.size
   proved require after[puller].line.inside < before[puller].line.inside
@@ -274,22 +274,22 @@ fn check_draw(before: [Held], after: [Held], puller: Int, moving: Str, limit: Si
     any i, taut in after {
       taut.line.inside < before[i].line.inside
         and taut.line.length - taut.line.inside <= limit
-        and every j, held in after {
-          held.line.inside <= before[j].line.inside or held.line.slack() >= taut.line.slack()
+        and every j, strand in after {
+          strand.line.inside <= before[j].line.inside or strand.line.slack() >= taut.line.slack()
         }
     }
   }
 
   var lead = puller
-  for i, held in after {
-    has_come_in = held.line.inside < before[i].line.inside
-    if has_come_in and held.line.slack() < after[lead].line.slack() { lead = i }
+  for i, strand in after {
+    has_come_in = strand.line.inside < before[i].line.inside
+    if has_come_in and strand.line.slack() < after[lead].line.slack() { lead = i }
   }
 
   distance = after[lead].line.slack()
-  for i, held in after {
-    has_gone_back = held.line.inside > before[i].line.inside
-    if has_gone_back and held.line.slack() < distance { fail Snag.held_back(held.part, moving) }
+  for i, strand in after {
+    has_gone_back = strand.line.inside > before[i].line.inside
+    if has_gone_back and strand.line.slack() < distance { fail Snag.too_short(strand.part, moving) }
   }
 
   step_end = after[lead].line.hauled + distance

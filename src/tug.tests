@@ -85,7 +85,7 @@ test "a thread that's led astern holds its mast back, unless it has slack" {
   fit_sail(edit ship, "spanker", sail("right", "4 3 2"), "main")
   tie(edit ship, "main")
   tie(edit ship, "spanker", slack: 1, eye: Cell(25, 1))
-  expect play(ship).snag == :held_back("spanker", "main")
+  expect play(ship).snag == :too_short("spanker", "main")
 
   tie(edit ship, "spanker", slack: 22, eye: Cell(25, 1))
   raising = play(ship)
@@ -101,7 +101,7 @@ test "a thread that's only too short for a mast's last notch still holds it back
 
   // The giant draws 7.2 spans to stand the mast up, and the spanker's knot goes 7.9 from its eye.
   tie(edit ship, "spanker", slack: 15, eye: Cell(25, 1))
-  expect play(ship).snag == :held_back("spanker", "main")
+  expect play(ship).snag == :too_short("spanker", "main")
 
   tie(edit ship, "spanker", slack: 16, eye: Cell(25, 1))
   expect play(ship).snag is none
@@ -224,26 +224,29 @@ fn knot_tolerance(now: Pose, part: Str) -> F64 {
 // Each knot is on its part, and each thread's account has what that knot needs.
 fn expect_true_accounts(tug: Tug) {
   now = tug.scene.pose
-  for held in tug.fist {
-    knot = knot_of(now, held.part, held.tied)
-    expect now.layout.body(held.part).any(cell => gap(knot, cell) < knot_tolerance(now, held.part))
-    expect (F64(held.line.inside) / F64(span) - needed(now, held.part, held.tied)).abs() < 0.001
+  for strand in tug.fist {
+    knot = knot_of(now, strand.part, strand.tied)
+    expect now.layout.body(strand.part)
+      .any(cell => gap(knot, cell) < knot_tolerance(now, strand.part))
+    expect (F64(strand.line.inside) / F64(span) - needed(now, strand.part, strand.tied)).abs()
+      < 0.001
   }
 }
 
 // How far the giant could draw a thread before it went taut, with its knot where it is now.
-fn spare(now: Pose, held: Held) -> F64 {
-  length = needed(Pose(now.ship), held.part, held.tied) + F64(held.tied.slack)
-  length - needed(now, held.part, held.tied)
+fn spare(now: Pose, strand: Strand) -> F64 {
+  length = needed(Pose(now.ship), strand.part, strand.tied) + F64(strand.tied.slack)
+  length - needed(now, strand.part, strand.tied)
 }
 
 // A part has only got to `after` once a thread that came in with it has been drawn taut there.
-fn expect_drawn_all_the_way(before: Pose, after: Pose, threads: [Held]) {
-  pulling = threads.filter(held => spare(after, held) > spare(before, held))
-  drawn = pulling.map(held => spare(after, held)).min_by(it => it) else panic("something pulled")
+fn expect_drawn_all_the_way(before: Pose, after: Pose, threads: [Strand]) {
+  pulling = threads.filter(strand => spare(after, strand) > spare(before, strand))
+  drawn =
+    pulling.map(strand => spare(after, strand)).min_by(it => it) else panic("something pulled")
   expect drawn < F64(thread.reach) + 0.001
-  for held in threads {
-    expect spare(after, held) > min(spare(before, held), drawn) - 0.001
+  for strand in threads {
+    expect spare(after, strand) > min(spare(before, strand), drawn) - 0.001
   }
 }
 
@@ -257,7 +260,8 @@ fn expect_honest_threads(ship: Ship) {
       expect tug.scene.pose.layout == before.layout
 
       // He stops at a taut thread, or at the end of his arm, which is at most a step further.
-      is_taut = threads.any(held => spare(before, held) < F64(tug.scene.drawn) / F64(span) + 0.001)
+      is_taut =
+        threads.any(strand => spare(before, strand) < F64(tug.scene.drawn) / F64(span) + 0.001)
       expect is_taut or tug.scene.drawn == thread.reach * span
       expect snag != :out_of_reach or tug.scene.drawn >= (thread.reach - 1) * span
       return
@@ -266,9 +270,9 @@ fn expect_honest_threads(ship: Ship) {
     expect_drawn_all_the_way(before, tug.scene.pose, threads)
     drawn = F64(tug.scene.drawn) / F64(span)
     var pulled = List<Text>()
-    for held in threads {
-      expect spare(tug.scene.pose, held) >= drawn - 0.001
-      if spare(before, held) <= drawn + 0.001 { pulled.push(ship.mast_of(held.part)) }
+    for strand in threads {
+      expect spare(tug.scene.pose, strand) >= drawn - 0.001
+      if spare(before, strand) <= drawn + 0.001 { pulled.push(ship.mast_of(strand.part)) }
     }
 
     for name, body in tug.scene.pose.layout.bodies {
