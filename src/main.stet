@@ -12,9 +12,9 @@ import server/saved_state
 import ./gate
 import ./giant
 import ./pose
-import ./privacy
-import ./state { database }
 import ./session
+import ./state { database }
+import ./theorems
 import ./tug
 
 // A mast or a sail only moves when a thread pulls it.

@@ -2,10 +2,7 @@
 // berth, so it can't change the yard.
 import ./berth { Berth, Hindrance }
 import ./film
-import ./giant
 import ./refusal { Refusal }
-import ./ship { Ship }
-import ./state { State }
 import ./thread { Arm, Slacks }
 import ./tug { Raising }
 
@@ -62,52 +59,4 @@ fn thread_line(raising: Raising, part: Str) -> Text? {
   taut = first_pull.map(((_, scene)) => "taut at {film.in_spans(scene.drawn)}") else "never taut"
   up = raising.up_by(part).map(arm => "up by {arm}") else "not up"
   "  {part}: slack {tied.slack}, {taut}, {up}\n"
-}
-
-// Proves that a full trial says that the giant would shelve a ship exactly when he does, at a
-// bottle that has the ship as it was tried, and the same workers and holds. Nothing calls this.
-pub fn foretells_the_giant(
-  edit state: State,
-  number: Int,
-  now: Moment,
-  tried: Berth,
-  player: Str,
-  slacks: Slacks,
-) -> ProofOnly<Bool> fails nothing {
-  claim result
-
-  foretold = run(tried, player, Plan { slacks }) catch _ { return proof_only(true) }
-  site = state.sites.get(number) else return proof_only(true)
-  spec is_as_tried = identical(Frozen.of(site.berth.ship), foretold.raising.end.ship)
-    and site.berth.inside == tried.inside
-    and site.berth.holders == tried.holders
-    and state.shelf.row(number) is none
-
-  giant.tug_bottle(edit state, number, now)
-  proof_only(not is_as_tried or state.shelf.has(number) == (foretold.verdict is :would_shelve))
-}
-
-// Proves that a plain trial after a player has kept some slacks replies as their full trial of
-// those slacks did. Nothing calls this.
-pub fn is_the_same_once_kept(edit berth: Berth, player: Str, slacks: Slacks) -> Bool fails nothing {
-  claim result
-
-  tried = run(berth, player, Plan { slacks }) catch _ { return true }
-  before = report(berth, player, Plan { slacks }) catch _ { return true }
-  berth.work(player, :retie(slacks)) catch _ { return true }
-  kept = run(berth, player, Plan {}) catch _ { return false }
-  proof has_same_threads(tried.raising.end.ship, kept.raising.end.ship)
-  prove identical(kept.raising.end.ship, tried.raising.end.ship)
-  prove identical(kept.raising, tried.raising)
-  prove identical(kept.verdict, tried.verdict)
-  after = report(berth, player, Plan {}) catch _ { return false }
-  after == before
-}
-
-proof fn has_same_threads(one: Ship, other: Ship) {
-  require one.threads.keys() == other.threads.keys()
-  require every part, tied in one.threads { other.threads.get(part) == tied }
-  claim identical(one.threads, other.threads)
-
-  maps_go_by_entries()
 }
