@@ -1,5 +1,7 @@
-// One bottle in the yard: its ship, its crew, who's inside and who holds the giant back. This
-// decides who may do what, and when a ship is finished.
+// One bottle in the yard: its ship, its crew, who's inside and who holds the giant back. Every job
+// on it goes through `Berth.work`. Each subject has a part of its own, in berth/.
+part berth/jobs, berth/crew, berth/holds, berth/credit, berth/finishing
+
 import server/store
 import ./bottle { Bottle }
 import ./design { Design }
@@ -10,8 +12,6 @@ import ./ship { Part, Ship }
 import ./thread { Thread }
 import ./tug { Raising }
 
-const max_crew = 20
-
 pub type Berth {
   pub readonly title: Text,
   pub readonly owner: Text,
@@ -20,8 +20,7 @@ pub type Berth {
   pub readonly holders: List<Text> = [],
   pub readonly ship: Ship,
 
-  // Who fed each part, and who last carried it by `move`. These are kept beside the ship, since any
-  // change to that brings the giant back, and a move may leave its part where it was.
+  // Who fed each part, and who last carried it. Only berth/credit.stet uses these.
   feeders: Map<Text, Text> = Map(),
   carriers: Map<Text, Text> = Map(),
 }
@@ -34,69 +33,6 @@ pub type Berth {
   claim every part, _ in @carriers { @ship.layout.bodies.has(part) }
 
 pub Berth is store.Row
-
-pub type Job =
-  | make(part: Text, made: Design)
-  | scrap(part: Text)
-  | feed(part: Text)
-  | withdraw(part: Text)
-  | move(part: Text, to: Cell)
-  | fasten(part: Text, at: Cell)
-  | fasten_sail(part: Text, mast: Text, height: Int?)
-  | unfasten(part: Text)
-  | tie(part: Text, knot: Int?, eye: Cell?, slack: thread.Slack)
-  | retie(slacks: thread.Slacks)
-  | untie(part: Text)
-  | climb_in
-  | climb_out
-  | fetch(worker: Text)
-  | invite(player: Text)
-  | dismiss(player: Text)
-  | hold
-  | release(holder: Text?)  // With no name, it's the worker's own hold.
-
-type Place = inside | outside | either
-
-fn Job.place(self) -> Place {
-  match self {
-    :feed(_) | :climb_in => :outside
-    :move(_, _) | :fasten(_, _) | :fasten_sail(_, _, _) | :unfasten(_) => :inside
-    :tie(_, _, _, _) | :untie(_) | :climb_out => :inside
-    :make(_, _) | :scrap(_) | :withdraw(_) | :fetch(_) | :invite(_) | :dismiss(_) => :either
-    :retie(_) => :either  // The threads' ends hang outside the neck.
-    :hold | :release(_) => :either
-  }
-}
-
-spec fn Job.takes_out(self, name: Str, worker: Str) -> Bool {
-  if self is :fetch(other) | :dismiss(other) {
-    name == other
-  } else {
-    self is :climb_out and name == worker
-  }
-}
-
-spec fn Job.lifts_hold_of(self, name: Str, worker: Str) -> Bool {
-  match self {
-    :release(none) => name == worker
-    :release(some(other)) | :dismiss(other) => name == other
-    else => false
-  }
-}
-
-spec fn Job.earns_credit(self, before: Ship) -> Bool {
-  match self {
-    :make(_, _) | :feed(_) | :move(_, _) => true
-    :fasten(_, _) | :fasten_sail(_, _, _) | :tie(_, _, _, _) => true
-    :retie(slacks) => before.is_changed_by(slacks)
-    :scrap(_) | :withdraw(_) | :unfasten(_) | :untie(_) => false
-    :climb_in | :climb_out | :fetch(_) | :invite(_) | :dismiss(_) | :hold | :release(_) => false
-  }
-}
-
-spec fn Berth.is_handled_by(self, part: Str, feeder: Text?, carrier: Text?) -> Bool {
-  @feeders.get(part) == feeder and @carriers.get(part) == carrier
-}
 
 pub spec fn Berth.differs_only_in_ship(self, was: Berth) -> Bool {
   identical(self, Berth { ..was, ship: @ship })
@@ -185,19 +121,9 @@ fn Berth.carry_out(edit self, worker: Str, job: Job) {
   match job {
     :make(part, made) => @ship.make(part, Part { design: made, designer: worker })
     :scrap(part) => @ship.scrap(part)
-    :feed(part) => {
-      @ship.feed(part)
-      @feeders[part] = worker
-    }
-    :withdraw(part) => {
-      @ship.withdraw(part)
-      _ = @feeders.swap_remove(part)
-      _ = @carriers.swap_remove(part)
-    }
-    :move(part, to) => {
-      @ship.move(part, to)
-      @carriers[part] = worker
-    }
+    :feed(part) => @feed(worker, part)
+    :withdraw(part) => @withdraw(part)
+    :move(part, to) => @move(worker, part, to)
     :fasten(part, at) => @ship.fasten(part, at, worker)
     :fasten_sail(part, mast, height) => @ship.fasten_sail(part, mast, height, worker)
     :unfasten(part) => @ship.unfasten(part)
@@ -206,132 +132,10 @@ fn Berth.carry_out(edit self, worker: Str, job: Job) {
     :untie(part) => @ship.untie(part)
     :climb_in => @inside.push(worker)
     :climb_out => @inside.retain(name => name != worker)
-    :fetch(other) => {
-      at = @inside.find(other) else fail Refusal("{other} isn't in the bottle.")
-      _ = @inside.remove(at)
-    }
+    :fetch(other) => @fetch(other)
     :invite(player) => @invite(worker, player)
     :dismiss(player) => @dismiss(worker, player)
     :hold => @hold(worker)
     :release(holder) => @release(worker, holder else worker)
   }
-}
-
-pub fn Berth.check_owner(self, player: Str) {
-  if player != @owner {
-    fail Refusal("Only {@owner}, who began this ship, can do that.")
-  }
-}
-
-fn Berth.invite(edit self, by: Str, player: Str) {
-  @check_owner(by)
-  if @crew.has(player) { fail Refusal("{player} is in the crew already.") }
-  if @crew.size >= max_crew { fail Refusal("A crew has at most {max_crew} people.") }
-  @crew.push(player)
-}
-
-fn Berth.dismiss(edit self, by: Str, player: Str) {
-  @check_owner(by)
-  if player == @owner { fail Refusal("You can't dismiss yourself.") }
-  at = @crew.find(player) else fail Refusal("{player} isn't in the crew.")
-  _ = @crew.remove(at)
-  @inside.retain(name => name != player)
-  @holders.retain(name => name != player)
-}
-
-fn Berth.hold(edit self, holder: Str) {
-  proved require @crew.has(holder)
-
-  if @holders.has(holder) { fail Refusal("You're holding the giant back already.") }
-  @holders.push(holder)
-}
-
-fn Berth.release(edit self, by: Str, holder: Str) {
-  if holder != by { @check_owner(by) }
-  if not @holders.has(holder) { fail Refusal("{holder} has no hold on this bottle.") }
-  @holders.retain(name => name != holder)
-}
-
-pub fn Berth.is_held(self) -> Bool { not @holders.is_empty() }
-
-pub fn Berth.holder_names(self) -> Text { @holders.sorted().join(", ") }
-
-// ## Finishing
-
-pub type Hindrance =
-  | no_sail
-  | on_bench(Text)
-  | loose(Text)
-  | not_raised(Text)
-  | sticks_out(Text)
-  | snagged
-  | still_inside(Text)
-
-// Nobody is inside, and every part is connected, has gone all the way up and is still behind the
-// mouth. One is a sail.
-pub spec fn Berth.is_finished_by(self, raising: Raising) -> Bool {
-  @inside.is_empty()
-    and raising.snag is none
-    and (any _, part in @ship.parts { part.design is :sail(_) })
-    and raising.end.is_in_bottle()
-    and every name, _ in @ship.parts { @ship.joints.all.has(name) and raising.end.is_up(name) }
-}
-
-// Why the giant won't cork the bottle after this raising. If there's nothing, the ship is finished.
-pub fn Berth.hindrances(self, raising: Raising) -> List<Hindrance> {
-  claim result.is_empty() == @is_finished_by(raising)
-
-  var found = List<Hindrance>()
-  for name, _ in @ship.parts {
-    invariant found.is_empty() == every done, _ in @ship.parts {
-      _rest.has(done) or (@ship.joints.all.has(done) and raising.end.is_up(done))
-    }
-
-    if @part_hindrance(name, raising.end) is some(hindrance) { found.push(hindrance) }
-  }
-
-  found += sticking_out(raising.end)
-  if not @ship.parts.any((_, part) => part.design is :sail(_)) { found.push(:no_sail) }
-  if raising.snag is not none { found.push(:snagged) }
-  found + @inside.map(worker => Hindrance.still_inside(worker))
-}
-
-fn sticking_out(raised: Pose) -> List<Hindrance> {
-  claim result.is_empty() == raised.is_in_bottle()
-
-  var found = List<Hindrance>()
-  for name, body in raised.layout.bodies {
-    if body.any(cell => cell.x < 0) { found.push(:sticks_out(name)) }
-  }
-
-  found
-}
-
-fn Berth.part_hindrance(self, name: Str, raised: Pose) -> Hindrance? {
-  match @ship.stage(name) {
-    :bench => :on_bench(name)
-    :loose => :loose(name)
-    :fastened => if raised.next_to_move(name) is none { none } else { :not_raised(name) }
-  }
-}
-
-// A builder designed, fed, last carried or fastened one of the ship's parts, or tied a thread.
-pub spec fn Berth.is_builder(self, name: Str) -> Bool {
-  (any _, part in @ship.parts { part.designer == name })
-    or (any _, feeder in @feeders { feeder == name })
-    or (any _, carrier in @carriers { carrier == name })
-    or (any _, joint in @ship.joints.all { joint.by == name })
-    or (any _, tied in @ship.threads { tied.by == name })
-}
-
-pub fn Berth.builders(self) -> List<Text> {
-  claim every name: Text { result.has(name) == @is_builder(name) }
-  claim every i in 1..result.size { result[i - 1] < result[i] }
-
-  names = @ship.parts.map((_, part) => part.designer)
-    + @feeders.values()
-    + @carriers.values()
-    + @ship.joints.all.map((_, joint) => joint.by)
-    + @ship.threads.map((_, tied) => tied.by)
-  Set.of(names).keys().sorted()
 }
