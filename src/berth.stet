@@ -34,75 +34,18 @@ pub type Berth {
 
 pub Berth is store.Row
 
-pub spec fn Berth.differs_only_in_ship(self, was: Berth) -> Bool {
-  identical(self, Berth { ..was, ship: @ship })
-}
-
 pub fn Berth.new(title: Str, kind: Bottle, owner: Str) -> Berth {
   Berth { title, owner, crew: [owner], ship: Ship(kind) }
 }
 
 // This is the only way for other modules to change a berth.
 pub fn Berth.work(edit self, worker: Str, job: Job) {
-  // Nobody but its crew can change a ship.
-  claim if not (old @crew).has(worker) { fails and identical(self, old self) }
-
-  // The ship stays its owner's, and only they choose the crew.
-  claim @owner == old @owner and (worker == @owner or @crew == old @crew)
-
-  // A worker counts as inside from when they climb in until they climb out or are sent out.
-  claim if succeeds and job is :climb_in { @inside.has(worker) }
-  claim every name in old @inside { @inside.has(name) or job.takes_out(name, worker) }
-
-  // A hold lasts from when its holder puts it on until it's released or they're dismissed.
-  claim every name: Text {
-    @holders.has(name)
-      == if (old @holders).has(name) {
-        not (succeeds and job.lifts_hold_of(name, worker))
-      } else {
-        succeeds and job is :hold and name == worker
-      }
-  }
-
-  // Only the owner can take away someone else's hold.
-  claim every name in old @holders { @holders.has(name) or worker == name or worker == @owner }
-
-  // Only a worker who's inside can fasten or rig a part, apart from changing its thread's slack.
-  claim (old @inside).has(worker)
-    or (succeeds and job is :retie(slacks) and @ship.is_retied(old @ship, slacks, worker))
-    or (identical(@ship.joints, old @ship.joints) and identical(@ship.threads, old @ship.threads))
-
-  // Any of the crew can retie threads that are there. That sets all of their slacks or none, and
-  // changes nothing else.
-  claim if job is :retie(slacks) {
-    if (old @crew).has(worker) and every part, _ in slacks { (old @ship).threads.has(part) } {
-      succeeds and @ship.is_retied(old @ship, slacks, worker) and @differs_only_in_ship(old self)
-    } else {
-      fails and identical(self, old self)
-    }
-  }
-
-  // No work on a part goes without credit.
-  claim if succeeds and job.earns_credit(old @ship) { @is_builder(worker) }
-
-  // A thread whose slack stays the same keeps its rigger, unless it's tied anew by `tie`.
-  claim every part, was in (old @ship).threads {
-    if @ship.threads.get(part) is some(tied) and tied.slack == was.slack {
-      tied.by == was.by or (job is :tie(named, _, _, _) and named == part)
-    }
-  }
-
-  // A part's feeder and carrier only change when it's fed, moved or withdrawn.
-  claim every part: Text {
-    spec feeder = (old @feeders).get(part)
-    spec carrier = (old @carriers).get(part)
-    match job {
-      :feed(fed) if succeeds and fed == part => @is_handled_by(part, worker, carrier)
-      :move(moved, _) if succeeds and moved == part => @is_handled_by(part, feeder, worker)
-      :withdraw(withdrawn) if succeeds and withdrawn == part => @is_handled_by(part, none, none)
-      else => @is_handled_by(part, feeder, carrier)
-    }
-  }
+  // Each compares the berth before and after the job, and is spelled out in its subject's part.
+  claim @keeps_crew_rules(old self, worker, succeeds)
+  claim @keeps_inside_rules(old self, worker, job, succeeds)
+  claim @keeps_hold_rules(old self, worker, job, succeeds)
+  claim @keeps_rigging_rules(old self, worker, job, succeeds)
+  claim @keeps_credit_rules(old self, worker, job, succeeds)
 
   if not @crew.has(worker) {
     fail Refusal("You aren't in this crew. Ask {@owner} to invite you.")

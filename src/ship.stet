@@ -254,6 +254,7 @@ fn Ship.find_support(self, name: Str, at: Cell) -> Text? {
 // Carries a sail to a mast, and fastens it with its bottom row `height` up from the hinge. With no
 // height, it goes just under the masthead.
 pub fn Ship.fasten_sail(edit self, name: Str, mast_name: Str, height: Int?, by: Str) {
+  // This helps the proof that every job is credited, in `Berth.keeps_credit_rules`.
   claim if succeeds { @joints.all.get(name) is some(joint) and joint.by == by }
 
   @check_stage(name, :loose)
@@ -353,6 +354,8 @@ pub spec fn Ship.is_changed_by(self, slacks: Slacks) -> Bool {
 pub fn Ship.retie(edit self, slacks: Slacks, by: Str) {
   claim succeeds == every part, _ in slacks { (old @threads).has(part) }
   claim if succeeds { @is_retied(old self, slacks, by) } else { identical(self, old self) }
+
+  // This helps the proof that every job is credited, in `Berth.keeps_credit_rules`.
   claim if succeeds and (old self).is_changed_by(slacks) {
     any _, tied in @threads { tied.by == by }
   }

@@ -40,6 +40,34 @@ fn Berth.withdraw(edit self, part: Str) {
   _ = @carriers.swap_remove(part)
 }
 
+// ## What every job keeps to
+
+spec fn Berth.keeps_credit_rules(self, was: Berth, worker: Str, job: Job, is_done: Bool) -> Bool {
+  // No work on a part goes without credit.
+  work_is_credited = if is_done and job.earns_credit(was.ship) { @is_builder(worker) }
+
+  // A thread whose slack stays the same keeps its rigger, unless it's tied anew by `tie`.
+  riggers_stay = every part, before in was.ship.threads {
+    if @ship.threads.get(part) is some(tied) and tied.slack == before.slack {
+      tied.by == before.by or (job is :tie(named, _, _, _) and named == part)
+    }
+  }
+
+  // A part's feeder and carrier only change when it's fed, moved or withdrawn.
+  handlers_stay = every part: Text {
+    feeder = was.feeders.get(part)
+    carrier = was.carriers.get(part)
+    match job {
+      :feed(fed) if is_done and fed == part => @is_handled_by(part, worker, carrier)
+      :move(moved, _) if is_done and moved == part => @is_handled_by(part, feeder, worker)
+      :withdraw(withdrawn) if is_done and withdrawn == part => @is_handled_by(part, none, none)
+      else => @is_handled_by(part, feeder, carrier)
+    }
+  }
+
+  work_is_credited and riggers_stay and handlers_stay
+}
+
 spec fn Job.earns_credit(self, before: Ship) -> Bool {
   match self {
     :make(_, _) | :feed(_) | :move(_, _) => true

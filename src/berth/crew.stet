@@ -30,6 +30,23 @@ fn Berth.fetch(edit self, worker: Str) {
   _ = @inside.remove(at)
 }
 
+// ## What every job keeps to
+
+spec fn Berth.keeps_crew_rules(self, was: Berth, worker: Str, is_done: Bool) -> Bool {
+  // Nobody but its crew can change a ship.
+  refuses_outsiders = was.crew.has(worker) or (not is_done and identical(self, was))
+
+  // The ship stays its owner's, and only they choose the crew.
+  obeys_owner = @owner == was.owner and (worker == @owner or @crew == was.crew)
+  refuses_outsiders and obeys_owner
+}
+
+// A worker counts as inside from when they climb in until they climb out or are sent out.
+spec fn Berth.keeps_inside_rules(self, was: Berth, worker: Str, job: Job, is_done: Bool) -> Bool {
+  (if is_done and job is :climb_in { @inside.has(worker) })
+    and every name in was.inside { @inside.has(name) or job.takes_out(name, worker) }
+}
+
 spec fn Job.takes_out(self, name: Str, worker: Str) -> Bool {
   if self is :fetch(other) | :dismiss(other) {
     name == other

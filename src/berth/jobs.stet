@@ -33,3 +33,28 @@ fn Job.place(self) -> Place {
     :hold | :release(_) => :either
   }
 }
+
+// ## What every job keeps to
+
+spec fn Berth.keeps_rigging_rules(self, was: Berth, worker: Str, job: Job, is_done: Bool) -> Bool {
+  // Only a worker who's inside can fasten or rig a part, apart from changing its thread's slack.
+  is_rigged_from_inside = was.inside.has(worker)
+    or (is_done and job is :retie(slacks) and @ship.is_retied(was.ship, slacks, worker))
+    or (identical(@ship.joints, was.ship.joints) and identical(@ship.threads, was.ship.threads))
+
+  // Any of the crew can retie threads that are there. That sets all of their slacks or none, and
+  // changes nothing else.
+  is_retied_whole = if job is :retie(slacks) {
+    if was.crew.has(worker) and every part, _ in slacks { was.ship.threads.has(part) } {
+      is_done and @ship.is_retied(was.ship, slacks, worker) and @differs_only_in_ship(was)
+    } else {
+      not is_done and identical(self, was)
+    }
+  }
+
+  is_rigged_from_inside and is_retied_whole
+}
+
+pub spec fn Berth.differs_only_in_ship(self, was: Berth) -> Bool {
+  identical(self, Berth { ..was, ship: @ship })
+}
