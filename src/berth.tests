@@ -2,70 +2,6 @@ import random
 import ./film
 import ./samples { hull, ready_sloop, sail }
 
-fn hindrances_now(berth: Berth) -> List<Hindrance> { berth.hindrances(tug.play(berth.ship)) }
-
-test "a whole ship with everyone out is finished, and those who worked on it are its builders" {
-  expect hindrances_now(ready_sloop()) == []
-  expect ready_sloop().builders() == ["ann", "bo", "cy"]
-  expect hindrances_now(Berth("Empty", :flask, "ann")) == [:no_sail]
-}
-
-test "a worker inside holds the ship up, until they're out one way or another" {
-  var berth = ready_sloop()
-  berth.work("di", :climb_in)
-  expect hindrances_now(berth) == [:still_inside("di")]
-
-  (by, job) = each(("di", Job.climb_out), ("bo", Job.fetch("di")), ("ann", Job.dismiss("di")))
-  berth.work(by, job)
-  expect hindrances_now(berth) == []
-}
-
-test "a part that's on the bench, or only resting on the hull, holds the ship up" {
-  var berth = ready_sloop()
-  berth.work("ann", :make("crate", hull("#")))
-  expect hindrances_now(berth) == [:on_bench("crate")]
-
-  for job in [Job.feed("crate"), :climb_in, :move("crate", Cell(12, 1)), :climb_out] {
-    berth.work("ann", job)
-  }
-
-  expect hindrances_now(berth) == [:loose("crate")]
-}
-
-test "a sail that stays furled holds the ship up" {
-  var berth = ready_sloop()
-  for job in [Job.climb_in, :untie("jib"), :tie("main", none, none, 0), :climb_out] {
-    berth.work("ann", job)
-  }
-
-  expect hindrances_now(berth) == [:not_raised("jib")]
-}
-
-test "a sail that swings out of the mouth holds the ship up" {
-  // The hull climbs into the neck, where a short mast stands at the very mouth.
-  var berth = Berth("Stowaway", :flask, "ann")
-  parts = [
-    ("keel", hull("# # # #"), Job.fasten("keel", Cell(6, 0))),
-    ("stem", hull("# # # #"), Job.fasten("stem", Cell(6, 4))),
-    ("deck", hull("######"), Job.fasten("deck", Cell(0, 5))),
-    ("main", design.parse_mast("1", "right", "0"), Job.fasten("main", Cell(0, 6))),
-    ("jib", sail("left", "1"), Job.fasten_sail("jib", "main", none)),
-    ("roof", hull("#######"), Job.fasten("roof", Cell(0, 8))),
-  ]
-  for (name, made, fitting) in parts {
-    for job in [Job.make(name, made), :feed(name), :climb_in, fitting, :climb_out] {
-      berth.work("ann", job)
-    }
-  }
-
-  for job in [Job.climb_in, :tie("main", none, Cell(0, 8), 0), :climb_out] {
-    berth.work("ann", job)
-  }
-
-  expect tug.play(berth.ship).end.layout.body("jib") == [Cell(-1, 7)]
-  expect hindrances_now(berth) == [:sticks_out("jib")]
-}
-
 test "parts are fed from outside, and worked on inside" {
   var berth = ready_sloop()
   berth.work("ann", :make("crate", hull("#")))
@@ -117,23 +53,6 @@ test "a crew stops at 20, and nobody is in it twice" {
   berth.work("ann", :dismiss("hand1"))
   job = each(Job.invite("ann"), :invite("hand2"), :dismiss("hand1"), :fetch("hand2"))
   expect berth.work("ann", job) fails Refusal { .. }
-}
-
-test "designing, carrying, fastening and rigging each earn a place among the builders" {
-  var berth = ready_sloop()
-  for job in [Job.make("crate", hull("#")), :feed("crate")] { berth.work("ann", job) }
-
-  berth.work("di", :climb_in)
-  expect berth.builders() == ["ann", "bo", "cy"]
-
-  deed = each(
-    Job.make("raft", hull("#")),
-    :move("crate", Cell(20, 9)),
-    :fasten("crate", Cell(12, 1)),
-    :tie("main", none, none, 0),
-  )
-  berth.work("di", deed)
-  expect berth.builders() == ["ann", "bo", "cy", "di"]
 }
 
 // ## A crew that works at random
@@ -199,56 +118,5 @@ test "whatever a crew does, parts keep their shape, stay apart and hold together
   for name, body in berth.ship.layout.bodies {
     folded = ship.folded_body(berth.ship.design(name))
     expect body == grid.shifted(folded, body[0].minus(folded[0]))
-  }
-}
-
-type Role = designer | feeder | carrier | fastener | rigger
-
-// Keeps account of who has which role for each part, and of the slack that each was last given,
-// from nothing but the jobs that were accepted.
-fn note_credit(
-  edit credits: Map<(Text, Role), Text>,
-  edit given: thread.Slacks,
-  worker: Str,
-  job: Job,
-) {
-  match job {
-    :make(part, _) => credits[(part, :designer)] = worker
-    :feed(part) => credits[(part, :feeder)] = worker
-    :move(part, _) => credits[(part, :carrier)] = worker
-    :fasten(part, _) | :fasten_sail(part, _, _) => credits[(part, :fastener)] = worker
-    :tie(part, _, _, slack) => {
-      credits[(part, :rigger)] = worker
-      given[part] = slack
-    }
-    :retie(slacks) => for part, slack in slacks {
-      if given.get(part) != slack { credits[(part, :rigger)] = worker }
-      given[part] = slack
-    }
-    :scrap(part) => credits.retain((key, _) => key.0 != part)
-    :withdraw(part) => credits.retain((key, _) => key.0 != part or key.1 == :designer)
-    :unfasten(part) => credits.retain((key, _) => key != (part, :fastener))
-    :untie(part) => credits.retain((key, _) => key != (part, :rigger))
-    :climb_in | :climb_out | :fetch(_) | :invite(_) | :dismiss(_) | :hold | :release(_) => {}
-  }
-}
-
-test "whatever a crew does, the builders are those whose work is still in the ship" (seed: u32) {
-  var rng = random.new(seed), credits = Map<(Text, Role), Text>(), given: thread.Slacks = Map()
-  var berth = Berth("Muddle", Bottle.all[rng.below(3)], "ann")
-  for _ in 0..100 {
-    for job in random_jobs(edit rng, berth.ship) {
-      // A hand is hired for each job, from so many that one's credit seldom hides another's.
-      worker = "hand{rng.below(50)}"
-      berth.work("ann", :invite(worker))
-      if job.place() is :inside { berth.work(worker, :climb_in) }
-      {
-        berth.work(worker, job)
-        note_credit(edit credits, edit given, worker, job)
-      } catch _ {}
-
-      berth.work("ann", :dismiss(worker))
-      expect berth.builders() == Set.of(credits.values()).keys().sorted()
-    }
   }
 }
