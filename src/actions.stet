@@ -75,7 +75,7 @@ fn begin(edit state: State, player: Str, kind: Bottle, title: Str, now: Moment) 
   number = state.bottles_begun
   state.sites.insert(number, Site { berth: Berth(title, kind, player) })
   line = "{player} begins \"{title}\" in bottle {number}."
-  state.news.post(Notice { audience: :everyone, author: player, lines: [line] })
+  state.news.tell(:everyone, player, line)
   visit(edit state, player, number, now)
 }
 
@@ -96,7 +96,7 @@ fn abandon(edit state: State, player: Str, number: Int) -> Text {
   state.sites.remove(number)
   state.films.remove(number)
   line = "The giant sighs, and rinses out bottle {number}."
-  state.news.post(Notice { audience: :at_bottle(number), author: player, lines: [line] })
+  state.news.tell(:at_bottle(number), player, line)
   "{line}\n"
 }
 
@@ -146,11 +146,11 @@ fn work(edit state: State, player: Str, job: Job, now: Moment) -> Text {
   giant.schedule(edit site, before, now)
   if job is :invite(guest) and state.whereabouts(guest) != number {
     invitation = "{player} takes you into a crew. To join them, type: visit {number}"
-    state.news.post(Notice { audience: :player(guest), author: player, lines: [invitation] })
+    state.news.tell(:player(guest), player, invitation)
   }
 
   line = views.deed(player, job)
-  state.news.post(Notice { audience: :at_bottle(number), author: player, lines: [line] })
+  state.news.tell(:at_bottle(number), player, line)
   reply = "{line}\n{views.outcome(site, job, now)}"
   state.sites.put(number, site)
   reply

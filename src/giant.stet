@@ -1,7 +1,6 @@
 // The giant's rounds. He tugs on every half minute, and shelves the ships that are finished.
 import ./berth { Berth }
 import ./film
-import ./news { Notice }
 import ./picture
 import ./state { Exhibit, Site, State }
 import ./tug
@@ -50,12 +49,8 @@ pub fn tug_bottle(edit state: State, number: Int, now: Moment) {
   hindrances = site.berth.hindrances(raising)
   footage = film.shoot(raising, hindrances)
   state.films.put(number, footage)
-  state.news.post(Notice {
-    audience: :at_bottle(number),
-    author: none,
-    lines: ["The floor shakes. The giant gathers the threads of bottle {number}, and tugs."],
-    film: Frozen.of(footage),
-  })
+  line = "The floor shakes. The giant gathers the threads of bottle {number}, and tugs."
+  state.news.tell(:at_bottle(number), none, line, Frozen.of(footage))
 
   if hindrances.is_empty() {
     shelve(edit state, number, site, raising, now)
@@ -84,7 +79,7 @@ fn shelve(edit state: State, number: Int, site: Site, raising: tug.Raising, now:
 
   line =
     "The giant shelves \"{exhibit.title}\", by {exhibit.builders.join(", ")}. Type: look {number}"
-  state.news.post(Notice { audience: :everyone, author: none, lines: [line] })
+  state.news.tell(:everyone, none, line)
   state.sites.remove(number)
   state.shelf.insert(number, exhibit)
 }

@@ -29,6 +29,17 @@ pub fn News.post(edit self, take notice: Notice) {
   @notices.remove(number - max_notices)
 }
 
+// Posts a notice of one line.
+pub fn News.tell(
+  edit self,
+  take audience: Audience,
+  take author: Text?,
+  take line: Text,
+  take film: Frozen<Film>? = none,
+) {
+  @post(Notice { audience, author, lines: [line], film })
+}
+
 // The notices after `seen` that are for a player who's at the bottle `at`.
 pub fn News.after(self, seen: Int, player: Str, at: Int?) -> List<Notice> {
   @notices.all().after(seen).values().filter(notice => {
@@ -42,9 +53,7 @@ pub fn News.after(self, seen: Int, player: Str, at: Int?) -> List<Notice> {
 
 test "only the latest notices are kept" {
   var news = News()
-  for i in 1..=max_notices + 2 {
-    news.post(Notice { audience: :everyone, author: none, lines: ["{i}"] })
-  }
+  for i in 1..=max_notices + 2 { news.tell(:everyone, none, "{i}") }
 
   expect news.after(0, "ann", none).size == max_notices
   expect news.after(news.latest() - 1, "ann", none).size == 1
