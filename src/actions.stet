@@ -52,7 +52,11 @@ pub fn run(edit state: State, player: Str, action: Action, now: Moment) -> Text 
     :begin(kind, title) => begin(edit state, player, kind, title, now)
     :visit(number) => visit(edit state, player, number, now)
     :abandon(number) => abandon(edit state, player, number)
-    :work(job) => work(edit state, player, job, now)
+    :work(:invite(guest)) => invite(edit state, player, guest, now)
+    :work(job) => {
+      (number, site) = state.site_at_hand(player)
+      work(edit state, number, site, player, job, now)
+    }
     :keep(last_trial) => keep(edit state, player, last_trial, now)
     :say(text) => {
       lines = talk.lines(player, text)
@@ -129,26 +133,37 @@ fn keep(edit state: State, player: Str, last_trial: Tried?, now: Moment) -> Text
   tried = last_trial else fail nothing
   if tried.slacks.is_empty() or state.whereabouts(player) != tried.bottle { fail nothing }
 
-  // Anyone who can try is told of a lost thread, though only the crew may go on to do the job.
-  (_, site) = state.site_at_hand(player)
-  site.berth.ship.check_threads(tried.slacks.keys())
-  work(edit state, player, :retie(tried.slacks), now)
+  // The job checks the threads, but not for an outsider, who's also told of a lost one first.
+  (number, site) = state.site_at_hand(player)
+  if not site.berth.crew.has(player) { site.berth.ship.check_threads(tried.slacks.keys()) }
+  work(edit state, number, site, player, :retie(tried.slacks), now)
 }
 
-fn work(edit state: State, player: Str, job: Job, now: Moment) -> Text {
-  var (number, site) = state.site_at_hand(player)
-  if job is :invite(guest) and not state.players.has(guest) {
-    fail Refusal("Nobody called {guest} works here.")
-  }
+fn invite(edit state: State, player: Str, guest: Str, now: Moment) -> Text {
+  (number, site) = state.site_at_hand(player)
+  if not state.players.has(guest) { fail Refusal("Nobody called {guest} works here.") }
 
-  before = copy site.berth
-  site.berth.work(player, job)
-  giant.schedule(edit site, before, now)
-  if job is :invite(guest) and state.whereabouts(guest) != number {
+  // If the job is refused, this is discarded with the rest of the draft.
+  if state.whereabouts(guest) != number {
     invitation = "{player} takes you into a crew. To join them, type: visit {number}"
     state.news.tell(:player(guest), player, invitation)
   }
 
+  work(edit state, number, site, player, :invite(guest), now)
+}
+
+// Every job ends here. `site` is the one that the player is at, and it's put back under `number`.
+fn work(
+  edit state: State,
+  number: Int,
+  take site: Site,
+  player: Str,
+  job: Job,
+  now: Moment,
+) -> Text {
+  before = copy site.berth
+  site.berth.work(player, job)
+  giant.schedule(edit site, before, now)
   line = views.deed(player, job)
   state.news.tell(:at_bottle(number), player, line)
   reply = "{line}\n{views.outcome(site, job, now)}"
